@@ -1,0 +1,27 @@
+# Notes
+
+## Open questions about the spec
+- **Which dialects?** The spec names none. The program reads and writes Gaussian, NWChem,
+  GAMESS (US), Turbomole and Molpro.
+- **Are proportional weights the same function?** Most programs normalize a function, so doubling
+  all of its weights changes nothing there. Here that is a different function, since the spec asks
+  for exact values.
+- **What of an exponent whose weights are all zero?** It belongs to no function, so it isn't
+  written. The spec's "every exponent" is taken to mean every exponent of a function.
+- **What of effective core potentials?** The spec doesn't mention them. A basis set is wrong without
+  its potential, so a file that has one is refused, and is never converted without it.
+- **What of orbital types above k (l = 7)?** They are refused, since the dialects disagree about
+  their letters. L means s and p combined in some, and l = 8 in others.
+
+## Rules that must always hold
+1. Every exponent and nonzero weight keeps its exact decimal value.
+2. Regrouping never loses, adds or changes a function. So two exponents share a row only when they
+   are exactly equal.
+3. A block whose declared count is wrong is refused, and so is a file that was cut short.
+4. Each element comes from the set that I named for it. If it's missing there, it's never filled
+   from another set unless I asked for that.
+5. Two files are called the same exactly when they define the same functions, however they are laid
+   out.
+6. A run that fails leaves no half-written output file, and no run overwrites its own input.
+
+## Other rules
