@@ -1,0 +1,61 @@
+// Exact decimal numbers of any length. Nothing in this program is ever a float.
+
+const digit = ascii_set("0123456789")
+const exponent_marker = ascii_set("EeDd")  // Fortran writes a D for double precision.
+
+// Each value has one form, so `==` compares values and not spellings: 0.50 equals 5.0D-01.
+pub type Number {
+  is_negative: Bool,
+  power: i32,    // The power of ten that the first digit stands for.
+  digits: Text,  // It neither starts nor ends with a 0, so it's empty for zero.
+}
+
+// The fields are compared in order, which sorts positive numbers by value. Other numbers get an
+// arbitrary but fixed order.
+Number is Ordered
+
+pub fn Number.zero() -> Number { Number { is_negative: false, power: 0, digits: "" } }
+pub fn Number.one() -> Number { Number { is_negative: false, power: 0, digits: "1" } }
+
+pub fn Number.is_zero(self) -> Bool { @digits.is_empty() }
+pub fn Number.is_positive(self) -> Bool { not @is_zero() and not @is_negative }
+
+// Reads a number such as 12, -.5, 1.25E+03 or 0.3D-01. Returns none for anything else, or if its
+// power of ten is beyond two billion.
+pub fn Number.parse(word: Str) -> Number? {
+  (mantissa, exponent) = word.cut_in(exponent_marker)
+  power = try (exponent else "0").to_int()
+  unsigned = mantissa.strip_prefix("-") else mantissa.trim_prefix("+")
+  (whole, after_point) = unsigned.cut('.')
+  fraction = after_point else ""
+  digits = "{whole}{fraction}"
+  if digits.is_empty() or digits.bytes.skip(0, digit) < digits.size { return none }
+  from_integer(mantissa.starts_with("-"), digits, try power.checked_sub(fraction.size))
+}
+
+// Returns the integer that `digits` spells, times ten to the power `scale`.
+fn from_integer(is_negative: Bool, digits: Str, scale: Int) -> Number? {
+  significant = digits.trim_start_chars("0")
+  if significant.is_empty() { return Number.zero() }
+  power = try i32.of(try scale.checked_add(significant.size - 1))
+  Number { is_negative, power, digits: significant.trim_end_chars("0") }
+}
+
+Number is Shown {
+  // Writes every digit, and always a decimal point, which Fortran programs need. Only very large
+  // and very small numbers get an exponent.
+  fn text(self) -> Text {
+    sign = if @is_negative { "-" } else { "" }
+    power = Int(@power)
+    match power {
+      0..=9 => sign + with_point(@digits, power + 1)
+      -6..=-1 => sign + with_point("0".repeat(-power) + @digits, 1)
+      else => "{sign}{with_point(@digits, 1)}E{if power < 0 { "-" } else { "+" }}{power.abs().zero_pad(2)}"
+    }
+  }
+}
+
+fn with_point(digits: Str, whole_size: Int) -> Text {
+  padded = digits.pad_end(whole_size + 1, '0')
+  "{padded[..whole_size]}.{padded[whole_size..]}"
+}
