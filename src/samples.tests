@@ -1,0 +1,43 @@
+// Helpers for the tests: short ways to write functions, and small functions to generate.
+import ./basis { Function, Orbital, Primitive }
+import ./number { Number }
+
+pub fn number(word: Str) -> Number { Number.parse(word) else panic("not a number") }
+
+// Reads a function such as "s 3.0:0.25 1.5:0.75", where each term is exponent:weight.
+pub fn function(text: Str) -> Function {
+  words = text.words().list()
+  orbital = Orbital.from_name(words[0]) else panic("not an orbital type")
+  terms = words[1..].map(word => {
+    (exponent, some(weight)) = word.cut(':') else panic("not a term")
+    Primitive { exponent: number(exponent), weight: number(weight) }
+  })
+
+  Function(orbital, terms)
+}
+
+pub fn functions(texts: [Str]) -> List<Function> { texts.map(function) }
+
+// There are few exponents, so that functions often share them. Two are equal as floats.
+pub table SampleExponent | word: Str {
+  half                   | "0.5"
+  near_half              | "0.50000000000000000001"
+  tight                  | "1.2345D+12"
+}
+
+pub table SampleWeight | word: Str {
+  one                  | "1"
+  negative             | "-0.25"
+  tiny                 | "3.000000000000000000007e-40"
+}
+
+pub data SampleFunction {
+  orbital: Orbital,
+  first: (SampleExponent, SampleWeight),
+  rest: List<(SampleExponent, SampleWeight)>,
+} where rest.size <= 3
+
+pub fn SampleFunction.function(self) -> Function {
+  terms = ([@first] + @rest).map(((exponent, weight)) => "{exponent.word}:{weight.word}")
+  function("{@orbital.name} {terms.join(" ")}")
+}
