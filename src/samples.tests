@@ -1,5 +1,6 @@
 // Helpers for the tests: short ways to write functions, and small functions to generate.
-import ./basis { Function, Orbital, Primitive }
+import ./basis { BasisSet, Function, Orbital, Primitive }
+import ./dialects/reading { Refusal }
 import ./number { Number }
 
 pub fn number(word: Str) -> Number { Number.parse(word) else panic("not a number") }
@@ -40,4 +41,15 @@ pub data SampleFunction {
 pub fn SampleFunction.function(self) -> Function {
   terms = ([@first] + @rest).map(((exponent, weight)) => "{exponent.word}:{weight.word}")
   function("{@orbital.name} {terms.join(" ")}")
+}
+
+// Returns each element's symbol and functions, in order.
+pub fn contents(set: BasisSet) -> List<(Text, List<Function>)> {
+  set.map((element, entry) => ("{element.symbol}", entry.functions))
+}
+
+// Returns the line and the message with which a reader refuses a file.
+pub fn refusal_from(read: fn() -> BasisSet fails Refusal) -> Text {
+  _ = read() catch refusal { return "{refusal.line_number}: {refusal.message}" }
+  "it was accepted"
 }

@@ -1,0 +1,139 @@
+// What the dialects' readers have in common: lines of words, and the rows of a block.
+import ../basis { BasisSet, Entry, Exponent, Function, Orbital }
+import ../blocks { Block, Row }
+import ../elements { Element }
+import ../number { Number }
+
+// Why a file was refused, and the line to look at.
+pub data Refusal { line_number: Int, message: Text }
+
+// A line that has at least one word, without its comment.
+pub data Line { number: Int, words: List<Str> } where words.size > 0
+
+pub fn Line.refusal(self, message: Str) -> Refusal { Refusal { line_number: @number, message } }
+
+pub fn Line.unexpected(self, wanted: Str) -> Refusal {
+  @refusal("expected {wanted}, but found \"{@words.join(" ")}\"")
+}
+
+// Returns true if the line has just this word, in any case.
+pub fn Line.is_only(self, word: Str) -> Bool { @words.size == 1 and @starts_with(word) }
+pub fn Line.starts_with(self, word: Str) -> Bool { @words[0].equals_no_case_ascii(word) }
+
+const starts_number = ascii_set("0123456789.+-")
+
+fn Line.is_row(self) -> Bool { starts_number.has(@words[0][0]) }
+
+// The lines of a file, and how many of them have been read.
+pub type Lines { all: List<Line>, position: Size = 0, last_number: Int }
+
+pub fn Lines.new(text: Str, comment: AsciiSet) -> Lines {
+  raw_lines = text.lines()
+  var all = List<Line>()
+  for index, raw in raw_lines {
+    words = raw.cut_in(comment).0.words().list()
+    if words.size > 0 { all.push(Line { number: index + 1, words }) }
+  }
+
+  Lines { all, last_number: raw_lines.size }
+}
+
+pub fn Lines.peek(self) -> Line? { @all.get(@position) }
+
+// `wanted` says what is missing if the file has ended.
+pub fn Lines.next(edit self, wanted: Str) -> Line {
+  line = @peek()
+    else fail Refusal { line_number: @last_number, message: "the file ends without {wanted}" }
+
+  @position += 1
+  line
+}
+
+// Reads the next line only if it has just this word.
+pub fn Lines.skip(edit self, word: Str) -> Bool {
+  is_there = @peek() is some(line) and line.is_only(word)
+  if is_there { @position += 1 }
+  is_there
+}
+
+// Reads all of the rows that come next, however many their header declared.
+pub fn Lines.rows(edit self) -> List<Line> {
+  var rows = List<Line>()
+  while @peek() is some(line) and line.is_row() {
+    rows.push(line)
+    @position += 1
+  }
+
+  rows
+}
+
+// Reads the rows under a header that declares how many there are.
+pub fn Lines.counted_rows(edit self, header: Line, count: Str) -> List<Line> {
+  declared = count.to_u64() else fail header.refusal("\"{count}\" isn't a count of rows")
+  rows = @rows()
+  if rows.size != declared {
+    fail header.refusal(
+      "the block's count is {declared}, but it has {rows.size.with_noun("row", "rows")}"
+    )
+  }
+
+  rows
+}
+
+pub fn Line.read_number(self, word: Str) -> Number {
+  Number.parse(word) else fail @refusal("\"{word}\" isn't a number")
+}
+
+pub fn Line.read_exponent(self, word: Str) -> Exponent {
+  Exponent.of(@read_number(word)) else fail @refusal("the exponent {word} isn't positive")
+}
+
+pub fn Line.read_symbol(self, word: Str) -> Element {
+  elements.with_symbol(word) else fail @refusal("\"{word}\" isn't an element")
+}
+
+// `letters` has the dialect's letter for each orbital type, in order.
+pub fn Line.read_orbital(self, word: Str, letters: Str) -> Orbital {
+  for orbital in Orbital.all {
+    if word.equals_no_case_ascii(letters[Int(orbital)..=Int(orbital)]) { return orbital }
+  }
+
+  fail @refusal("\"{word}\" isn't one of the orbital types {letters}")
+}
+
+// Reads rows that each have an exponent, and a weight for each column.
+pub fn read_block(header: Line, columns: [Orbital], lines: [Line]) -> Block {
+  if lines.is_empty() { fail header.refusal("the block has no rows") }
+  var rows = List<Row>()
+  for line in lines {
+    if line.words.size != columns.size + 1 {
+      fail line.unexpected("an exponent and {columns.size.with_noun("weight", "weights")}")
+    }
+
+    exponent = line.read_exponent(line.words[0])
+    rows.push(Row { exponent, weights: line.words[1..].map(word => line.read_number(word)) })
+  }
+
+  Block { columns, rows }
+}
+
+pub fn functions_of(header: Line, block: Block) -> List<Function> {
+  functions = block.functions()
+  if functions.any(function => function.primitives.is_empty()) {
+    fail header.refusal("a function's weights are all zero")
+  }
+
+  functions
+}
+
+// Adds an element in a dialect that gives each one a single section. A second section usually means
+// that two sets were pasted together, so it's refused.
+pub fn add_element(edit set: BasisSet, header: Line, element: Element, functions: [Function]) {
+  if set.has(element) { fail header.refusal("{element.symbol} is defined twice") }
+  if functions.is_empty() { fail header.refusal("{element.symbol} has no functions") }
+  set[element] = Entry { functions }
+}
+
+pub fn Line.core_potential(self) -> Refusal {
+  @refusal("effective core potentials aren't supported, and the set would be wrong without them")
+}
