@@ -25,3 +25,7 @@
 6. A run that fails leaves no half-written output file, and no run overwrites its own input.
 
 ## Other rules
+- A Gaussian scale factor is multiplied into its exponents exactly, as its square, and 1.00 is written.
+- An exponent or a scale factor has to be positive, and a function needs a nonzero weight.
+- A number may have any number of digits. Its power of ten has to be within about two billion.
+- An exponent that one function lists twice keeps both weights. They aren't added together.

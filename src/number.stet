@@ -1,4 +1,5 @@
 // Exact decimal numbers of any length. Nothing in this program is ever a float.
+import big { Nat }
 
 const digit = ascii_set("0123456789")
 const exponent_marker = ascii_set("EeDd")  // Fortran writes a D for double precision.
@@ -40,6 +41,20 @@ fn from_integer(is_negative: Bool, digits: Str, scale: Int) -> Number? {
   power = try i32.of(try scale.checked_add(significant.size - 1))
   Number { is_negative, power, digits: significant.trim_end_chars("0") }
 }
+
+// Returns the exact product, or none if its power of ten is beyond two billion.
+pub fn Number.times(self, other: Number) -> Number? {
+  digits = @integer().mul(other.integer()).decimal()
+  from_integer(@is_negative != other.is_negative, digits, @scale() + other.scale())
+}
+
+// A number's magnitude is `integer` times ten to the power `scale`.
+fn Number.integer(self) -> Nat {
+  if @is_zero() { return Nat.zero() }
+  Nat.parse_decimal(@digits, max_digits: @digits.size) else panic("a number has only digits")
+}
+
+fn Number.scale(self) -> Int { Int(@power) - @digits.size + 1 }
 
 Number is Shown {
   // Writes every digit, and always a decimal point, which Fortran programs need. Only very large

@@ -65,3 +65,13 @@ test "equality and order agree with integers" (a: u16, a_places: u8, b: u16, b_p
   expect (first == second) == (first_thousandths == second_thousandths)
   expect (first < second) == (first_thousandths < second_thousandths)
 }
+
+test "a product agrees with integers" (a: i32, a_power: i8, b: i32, b_power: i8) {
+  product = number("{Int(a) * Int(b)}e{Int(a_power) + Int(b_power)}")
+  expect number("{a}e{a_power}").times(number("{b}e{b_power}")) == product
+}
+
+expect number("1.00000000000000000001").times(number("1.00000000000000000001"))
+  == number("1.0000000000000000000200000000000000000001")
+
+expect number("1e2000000000").times(number("1e2000000000")) is none

@@ -4,7 +4,8 @@
 //     SP    1   1.00
 //           0.1687144   1.0   1.0
 //     ****
-import ../basis { BasisSet, Function, Orbital }
+import ../basis { BasisSet, Exponent, Function, Orbital }
+import ../blocks { Block, Row }
 import ../elements { Element }
 import ../number { Number }
 import ./reading { Line, Lines }
@@ -39,16 +40,37 @@ fn read_elements(header: Line) -> List<Element> {
 fn read_block(edit lines: Lines) -> List<Function> {
   header = lines.next(separator)
   if header.words[0].upper_ascii().ends_with("-ECP") { fail header.core_potential() }
-  [kind, count, scale] =
+  [kind, count, scale_word, ..] =
     header.words else fail header.unexpected("a block, as in \"S 3 1.00\", or {separator}")
 
-  if header.read_number(scale) != Number.one() { fail header.refusal("the scale isn't 1") }
+  // Gaussian's own listings put a zero after the scale factor.
+  if header.words[3..].any(word => Number.parse(word) != Number.zero()) {
+    fail header.unexpected("nothing after the scale factor")
+  }
+
   columns: List<Orbital> = match kind.upper_ascii() {
     "SP" => [:s, :p]
     "SPD" => [:s, :p, :d]
     else => [header.read_orbital(kind, letters)]
   }
 
-  rows = lines.counted_rows(header, count)
-  reading.functions_of(header, reading.read_block(header, columns, rows))
+  scale = header.read_number(scale_word)
+  if not scale.is_positive() {
+    fail header.refusal("the scale factor {scale_word} isn't positive")
+  }
+
+  block = reading.read_block(header, columns, lines.counted_rows(header, count))
+  rows = block.rows.map(row => {
+    exponent =
+      scaled(row.exponent, scale) else fail header.refusal("a scaled exponent is out of range")
+    Row { exponent, weights: row.weights }
+  })
+
+  reading.functions_of(header, Block { columns, rows })
+}
+
+// A scale factor multiplies the exponents by its square. The other dialects have no such thing, so
+// it's applied as the file is read.
+fn scaled(exponent: Exponent, scale: Number) -> Exponent? {
+  Exponent.of(try exponent.times(try scale.times(scale)))
 }

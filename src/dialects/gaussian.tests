@@ -60,3 +60,17 @@ test "a bad section is refused" {
   expect refusal("H 0\nK 1 1.00\n1 1\n****") == "2: \"K\" isn't one of the orbital types SPDFGHIJ"
   expect refusal("RB 0\nRB-ECP 3 28\n").starts_with("2: effective core potentials")
 }
+
+test "a scale factor multiplies the exponents by its square, exactly" {
+  // This is STO-3G for hydrogen, where 1.24 squared is 1.5376.
+  text = "H 0\nS 2 1.24 0.000\n2.227660584 0.154\n0.1098175104 0.444\n****"
+  expect contents(read(text))
+    == [("H", functions(["s 3.4252509139584:0.154 0.16885540399104:0.444"]))]
+}
+
+test "a bad scale factor is refused" {
+  expect refusal("H 0\nS 1 0.0\n1 1\n****") == "2: the scale factor 0.0 isn't positive"
+  expect refusal("H 0\nS 1 1e2000000000\n1 1\n****") == "2: a scaled exponent is out of range"
+  expect refusal("H 0\nS 1 1.0 2\n1 1\n****")
+    == "2: expected nothing after the scale factor, but found \"S 1 1.0 2\""
+}
