@@ -1,6 +1,7 @@
 // Helpers for the tests: short ways to write functions, and small functions to generate.
-import ./basis { BasisSet, Function, Orbital, Primitive }
+import ./basis { BasisSet, Entry, Function, Orbital, Primitive }
 import ./dialects/reading { Refusal }
+import ./elements { Element }
 import ./number { Number }
 
 pub fn number(word: Str) -> Number { Number.parse(word) else panic("not a number") }
@@ -52,4 +53,8 @@ pub fn contents(set: BasisSet) -> List<(Text, List<Function>)> {
 pub fn refusal_from(read: fn() -> BasisSet fails Refusal) -> Text {
   _ = read() catch refusal { return "{refusal.line_number}: {refusal.message}" }
   "it was accepted"
+}
+
+pub fn set_of(entries: [(Element, List<Str>)]) -> BasisSet {
+  Map.of(entries, ((element, texts)) => (element, Entry { functions: functions(texts) }))
 }

@@ -1,0 +1,63 @@
+// Says whether two basis sets define the same functions, and where they don't.
+import ./basis { BasisSet, Function }
+import ./elements { Element }
+
+pub type Side = first | second
+
+pub type Difference = element_only_in(Side, Element) | function_only_in(Side, Element, Function)
+
+// The order of elements and of functions doesn't matter, but how often a function occurs does.
+pub fn differences(first: BasisSet, second: BasisSet) -> List<Difference> {
+  var found = List<Difference>()
+  for element in Element.all { found.append(differences_in(element, first, second)) }
+  found
+}
+
+fn differences_in(element: Element, first: BasisSet, second: BasisSet) -> List<Difference> {
+  match (first.get(element), second.get(element)) {
+    (none, none) => []
+    (some(_), none) => [:element_only_in(:first, element)]
+    (none, some(_)) => [:element_only_in(:second, element)]
+    (some(a), some(b)) => {
+      var found = List<Difference>()
+      for function in unmatched(a.functions, b.functions) {
+        found.push(:function_only_in(:first, element, function))
+      }
+
+      for function in unmatched(b.functions, a.functions) {
+        found.push(:function_only_in(:second, element, function))
+      }
+
+      found
+    }
+  }
+}
+
+// Returns the functions that are left when each of `others` has canceled one that's equal to it.
+fn unmatched(functions: [Function], others: [Function]) -> List<Function> {
+  var left = functions.list()
+  for other in others {
+    if left.find(other) is some(at) { left.remove(at) }
+  }
+
+  left
+}
+
+pub fn Difference.describe(self, first_name: Str, second_name: Str) -> Text {
+  match self {
+    :element_only_in(side, element) =>
+      "{element.symbol}: only in {side.choose(first_name, second_name)}"
+    :function_only_in(side, element, function) => {
+      "{element.symbol}: only in {side.choose(first_name, second_name)}: {formula(function)}"
+    }
+  }
+}
+
+fn Side.choose(self, first: Str, second: Str) -> Str {
+  if self is :first { first } else { second }
+}
+
+fn formula(function: Function) -> Text {
+  terms = function.primitives.map(term => "({term.exponent}, {term.weight})")
+  "{function.orbital.name} {terms.join(" ")}"
+}
