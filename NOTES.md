@@ -29,3 +29,6 @@
 - An exponent or a scale factor has to be positive, and a function needs a nonzero weight.
 - A number may have any number of digits. Its power of ten has to be within about two billion.
 - An exponent that one function lists twice keeps both weights. They aren't added together.
+- Numbers are written in one form, without trailing zeros, so `0.1300D+02` becomes `13.0`.
+- Blocks are written in order of orbital type, with the largest exponent first. Elements keep their order.
+- Comments aren't copied to the output.

@@ -58,3 +58,11 @@ pub fn refusal_from(read: fn() -> BasisSet fails Refusal) -> Text {
 pub fn set_of(entries: [(Element, List<Str>)]) -> BasisSet {
   Map.of(entries, ((element, texts)) => (element, Entry { functions: functions(texts) }))
 }
+
+// A small set with a combined pair, a shared exponent and a lone function.
+pub fn small_set() -> BasisSet {
+  set_of([
+    (:hydrogen, ["s 13.01:0.02 0.122:0.5", "s 0.122:1"]),
+    (:carbon, ["s 7.87:-0.119 0.5:1.1", "p 7.87:0.07 0.5:0.74", "d 0.8:1"]),
+  ])
+}

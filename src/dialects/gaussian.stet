@@ -9,9 +9,12 @@ import ../blocks { Block, Row }
 import ../elements { Element }
 import ../number { Number }
 import ./reading { Line, Lines }
+import ./writing { Section }
 
 const letters = "SPDFGHIJ"
 const separator = "****"
+
+pub fn begins_with(line: Line) -> Bool { line.is_only(separator) or line.words.last() == "0" }
 
 pub fn read(text: Str) -> BasisSet {
   var lines = Lines(text, comment: "!"), set = BasisSet()
@@ -73,4 +76,19 @@ fn read_block(edit lines: Lines) -> List<Function> {
 // it's applied as the file is read.
 fn scaled(exponent: Exponent, scale: Number) -> Exponent? {
   Exponent.of(try exponent.times(try scale.times(scale)))
+}
+
+pub fn write(sections: [Section]) -> Text {
+  var text = ""
+  for section in sections {
+    text.add("{section.element.symbol}     0\n")
+    for block in section.blocks {
+      text.add("{writing.block_kind(block, letters).pad_end(4)} {block.rows.size}   1.00\n")
+      text.add(writing.row_lines(block).join(""))
+    }
+
+    text.add("{separator}\n")
+  }
+
+  text
 }

@@ -1,4 +1,5 @@
-import ../samples { contents, functions, refusal_from }
+import ../dialect { Style }
+import ../samples { contents, functions, refusal_from, small_set }
 
 fn refusal(text: Str) -> Text { refusal_from(() => read(text)) }
 
@@ -73,4 +74,24 @@ test "a bad scale factor is refused" {
   expect refusal("H 0\nS 1 1e2000000000\n1 1\n****") == "2: a scaled exponent is out of range"
   expect refusal("H 0\nS 1 1.0 2\n1 1\n****")
     == "2: expected nothing after the scale factor, but found \"S 1 1.0 2\""
+}
+
+test "writes combined blocks, with the decimal points lined up" {
+  expect dialect.write(small_set(), Style { dialect: :gaussian, layout: :sp }) == """
+    H     0
+    S    2   1.00
+        13.01      0.02
+         0.122     0.5
+    S    1   1.00
+         0.122     1.0
+    ****
+    C     0
+    SP   2   1.00
+         7.87    -0.119     0.07
+         0.5      1.1       0.74
+    D    1   1.00
+         0.8     1.0
+    ****
+
+    """
 }

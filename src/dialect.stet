@@ -1,0 +1,62 @@
+// Reads a file in whichever dialect it has, and writes a set in a chosen one.
+import ./basis { BasisSet }
+import ./compare
+import ./dialects/gaussian
+import ./dialects/reading { Line, Lines, Refusal }
+import ./dialects/writing { Section }
+import ./layout { Layout }
+
+pub type Dialect = gaussian
+
+// Returns the layouts that the dialect can express, with its usual one first.
+pub fn Dialect.layouts(self) -> List<Layout> {
+  match self {
+    :gaussian => [:sp, :separate]
+  }
+}
+
+pub fn read(text: Str) -> BasisSet {
+  set = match detect(text) {
+    :gaussian => gaussian.read(text)
+  }
+
+  if set.is_empty() {
+    fail Refusal { line_number: 1, message: "the file defines no elements" }
+  }
+
+  set
+}
+
+const any_comment = ascii_set("!#")
+
+// No two dialects begin in the same way, so the first line that isn't a comment decides.
+fn detect(text: Str) -> Dialect {
+  var lines = Lines(text, any_comment)
+  first = lines.next("a basis set")
+  if gaussian.begins_with(first) { return :gaussian }
+  fail first.unexpected("the start of a basis set in a known dialect")
+}
+
+pub data Style { dialect: Dialect, layout: Layout } where dialect.layouts().has(layout)
+
+// The text is read back before it's returned, so a bug in a writer can't spoil anyone's results.
+pub fn write(set: BasisSet, style: Style) -> Text {
+  sections = set.map((element, entry) => {
+    Section { element, blocks: layout.arrange(entry.functions, style.layout) }
+  })
+
+  text = match style.dialect {
+    :gaussian => gaussian.write(sections)
+  }
+
+  if not defines(text, set) {
+    panic("the output doesn't define the functions that were read")
+  }
+
+  text
+}
+
+fn defines(text: Str, set: BasisSet) -> Bool {
+  written = read(text) catch Refusal(_) { return false }
+  compare.differences(written, set).is_empty()
+}

@@ -1,0 +1,55 @@
+import ./basis { Entry }
+import ./elements { Element }
+import ./samples { SampleFunction, refusal_from, set_of }
+
+fn every_style() -> List<Style> {
+  Dialect.all.flat_map(dialect => dialect.layouts().map(layout => Style { dialect, layout }))
+}
+
+test "any set survives every dialect and layout in turn" (
+  first: (Element, SampleFunction),
+  rest: List<(Element, SampleFunction)>,
+) {
+  var original = BasisSet()
+  for (element, sample) in [first] + rest {
+    // Most of the functions go to one element, so that its blocks have several columns.
+    owner = if Int(element) % 4 == 0 { element } else { :carbon }
+    original.get_or_insert(owner, Entry { functions: [] }).functions.push(sample.function())
+  }
+
+  var set = original
+  for style in every_style() {
+    text = write(set, style)
+    expect detect(text) == style.dialect
+    set = read(text)
+    expect set.keys() == original.keys()
+    for element, entry in original {
+      kept = set[element].functions
+      expect kept.size == entry.functions.size
+      for function in kept {
+        expect kept.count(other => other == function)
+          == entry.functions.count(other => other == function)
+      }
+    }
+  }
+}
+
+test "every element can be written and read in every dialect" {
+  set = set_of(Element.all.map(element => (element, ["s 1:1"])))
+  for style in every_style() { expect read(write(set, style)) == set }
+}
+
+test "the check on the output notices a changed digit, a lost element and a broken file" {
+  set = set_of([(:hydrogen, ["s 2:0.5"])])
+  expect defines("H 0\nS 1 1.00\n2 0.5\n****", set)
+  expect not defines("H 0\nS 1 1.00\n2 0.51\n****", set)
+  expect not defines("He 0\nS 1 1.00\n2 0.5\n****", set)
+  expect not defines("H 0\nS 1 1.00\n2 0.5\n", set)
+}
+
+test "a file that isn't a basis set is refused" {
+  expect refusal_from(() => read("! Only a comment\n")) == "1: the file ends without a basis set"
+  expect refusal_from(() => read("****\n")) == "1: the file defines no elements"
+  expect refusal_from(() => read("\nDear Ann,\n"))
+    == "2: expected the start of a basis set in a known dialect, but found \"Dear Ann,\""
+}
