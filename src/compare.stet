@@ -14,23 +14,21 @@ pub fn differences(first: BasisSet, second: BasisSet) -> List<Difference> {
 }
 
 fn differences_in(element: Element, first: BasisSet, second: BasisSet) -> List<Difference> {
-  match (first.get(element), second.get(element)) {
-    (none, none) => []
-    (some(_), none) => [:element_only_in(:first, element)]
-    (none, some(_)) => [:element_only_in(:second, element)]
-    (some(a), some(b)) => {
-      var found = List<Difference>()
-      for function in unmatched(a.functions, b.functions) {
-        found.push(:function_only_in(:first, element, function))
-      }
-
-      for function in unmatched(b.functions, a.functions) {
-        found.push(:function_only_in(:second, element, function))
-      }
-
-      found
-    }
+  a = first.get(element) else {
+    return if second.has(element) { [:element_only_in(:second, element)] } else { [] }
   }
+
+  b = second.get(element) else return [:element_only_in(:first, element)]
+  var found = List<Difference>()
+  for function in unmatched(a.functions, b.functions) {
+    found.push(:function_only_in(:first, element, function))
+  }
+
+  for function in unmatched(b.functions, a.functions) {
+    found.push(:function_only_in(:second, element, function))
+  }
+
+  found
 }
 
 // Returns the functions that are left when each of `others` has canceled one that's equal to it.
