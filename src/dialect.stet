@@ -2,22 +2,25 @@
 import ./basis { BasisSet }
 import ./compare
 import ./dialects/gaussian
+import ./dialects/nwchem
 import ./dialects/reading { Line, Lines, Refusal }
 import ./dialects/writing { Section }
 import ./layout { Layout }
 
-pub type Dialect = gaussian
+pub type Dialect = gaussian | nwchem
 
 // Returns the layouts that the dialect can express, with its usual one first.
 pub fn Dialect.layouts(self) -> List<Layout> {
   match self {
     :gaussian => [:sp, :separate]
+    :nwchem => [:general, :sp, :separate]
   }
 }
 
 pub fn read(text: Str) -> BasisSet {
   set = match detect(text) {
     :gaussian => gaussian.read(text)
+    :nwchem => nwchem.read(text)
   }
 
   if set.is_empty() {
@@ -33,6 +36,7 @@ const any_comment = ascii_set("!#")
 fn detect(text: Str) -> Dialect {
   var lines = Lines(text, any_comment)
   first = lines.next("a basis set")
+  if nwchem.begins_with(first) { return :nwchem }
   if gaussian.begins_with(first) { return :gaussian }
   fail first.unexpected("the start of a basis set in a known dialect")
 }
@@ -47,6 +51,7 @@ pub fn write(set: BasisSet, style: Style) -> Text {
 
   text = match style.dialect {
     :gaussian => gaussian.write(sections)
+    :nwchem => nwchem.write(sections)
   }
 
   if not defines(text, set) {

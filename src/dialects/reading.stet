@@ -134,6 +134,11 @@ pub fn add_element(edit set: BasisSet, header: Line, element: Element, functions
   set[element] = Entry { functions }
 }
 
+// Adds to an element in a dialect where each block names its element.
+pub fn add_functions(edit set: BasisSet, element: Element, take functions: List<Function>) {
+  set.get_or_insert(element, Entry { functions: [] }).functions.append(functions)
+}
+
 pub fn Line.core_potential(self) -> Refusal {
   @refusal("effective core potentials aren't supported, and the set would be wrong without them")
 }

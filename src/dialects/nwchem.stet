@@ -1,0 +1,76 @@
+// NWChem's dialect, where a block may have any number of columns, and declares no count:
+//
+//     BASIS "ao basis" PRINT
+//     H    S
+//          0.4446    0.478148    0.0
+//          0.122     0.50124     1.0
+//     END
+import ../basis { BasisSet, Function, Orbital }
+import ./reading { Line, Lines }
+import ./writing { Section }
+
+const letters = "SPDFGHIK"
+
+pub fn begins_with(line: Line) -> Bool { line.starts_with("basis") or line.is_only("ecp") }
+
+pub fn read(text: Str) -> BasisSet {
+  var lines = Lines(text, comment: "#"), set = BasisSet()
+  read_opening(lines.next("BASIS"))
+  while not lines.skip("end") {
+    header = lines.next("END")
+    [symbol, kind] = header.words else fail header.unexpected("a block, as in \"H S\", or END")
+    element = header.read_symbol(symbol)
+    reading.add_functions(edit set, element, read_block(header, kind, lines.rows()))
+  }
+
+  if lines.peek() is some(line) {
+    fail if line.starts_with("ecp") {
+      line.core_potential()
+    } else {
+      line.unexpected("nothing after END")
+    }
+  }
+
+  set
+}
+
+// These options don't change what the functions are.
+const harmless_options: List<Text> = ["print", "noprint", "segment", "nosegment"]
+
+// The set's name is optional, and needs quotes only if it has spaces.
+fn read_opening(line: Line) {
+  if line.starts_with("ecp") { fail line.core_potential() }
+  if not line.starts_with("basis") { fail line.unexpected("BASIS") }
+  rest = line.words[1..].join(" ").lower_ascii()
+  (_, after_name) = rest.cut_last('"')
+  for index, option in (after_name else rest).words().list() {
+    is_name = index == 0 and after_name is none and option != "rel"
+    if not is_name and not harmless_options.has(option) {
+      fail line.refusal("the option \"{option}\" isn't supported")
+    }
+  }
+}
+
+// The first row decides how many columns the block has.
+fn read_block(header: Line, kind: Str, rows: [Line]) -> List<Function> {
+  columns: List<Orbital> = if kind.equals_no_case_ascii("SP") {
+    [:s, :p]
+  } else {
+    width = if rows.first() is some(row) and row.words.size > 1 { row.words.size - 1 } else { 1 }
+    List.filled(width, header.read_orbital(kind, letters))
+  }
+
+  reading.functions_of(header, reading.read_block(header, columns, rows))
+}
+
+pub fn write(sections: [Section]) -> Text {
+  var text = "BASIS \"ao basis\" PRINT\n"
+  for section in sections {
+    for block in section.blocks {
+      text.add("{section.element.symbol.pad_end(4)} {writing.block_kind(block, letters)}\n")
+      text.add(writing.row_lines(block).join(""))
+    }
+  }
+
+  text + "END\n"
+}

@@ -1,0 +1,68 @@
+import ../dialect { Style }
+import ../samples { contents, functions, refusal_from, small_set }
+
+fn refusal(text: Str) -> Text { refusal_from(() => read(text)) }
+
+test "reads each column as a function, and an element's blocks wherever they are" {
+  text = """
+    # A comment
+    BASIS "ao basis" PRINT
+    #BASIS SET: (2s,1p) -> [2s,1p]
+    H    S
+          1.301000E+01           1.968500E-02           0.000000E+00
+          1.220000E-01           5.012400E-01           1.000000E+00
+    c sp
+      0.17  1.0  -1.0
+    H    K
+      0.727  1
+    end
+    """
+  expect contents(read(text)) == [
+    ("H", functions(["s 13.01:0.019685 0.122:0.50124", "s 0.122:1", "k 0.727:1"])),
+    ("C", functions(["s 0.17:1", "p 0.17:-1"])),
+  ]
+}
+
+test "the opening line may have a name and options" {
+  opening =
+    each("basis", "basis mine", "basis noprint", "BASIS \"cd basis\"", "basis mine nosegment")
+  expect read("{opening}\nH S\n1 1\nend").size == 1
+}
+
+test "rows of different lengths are refused" {
+  expect refusal("basis\nH S\n2 1 0\n1 1\nend")
+    == "4: expected an exponent and 2 weights, but found \"1 1\""
+  expect refusal("basis\nH S\n2\nend") == "3: expected an exponent and 1 weight, but found \"2\""
+  expect refusal("basis\nH SP\n2 1 1 1\nend")
+    == "3: expected an exponent and 2 weights, but found \"2 1 1 1\""
+}
+
+test "what can't be converted in full is refused" {
+  expect refusal("basis\nH S\n1 1\n") == "3: the file ends without END"
+  expect refusal("basis\nH S\nend") == "2: the block has no rows"
+  expect refusal("basis rel\nend") == "1: the option \"rel\" isn't supported"
+  expect refusal("basis\nH library sto-3g\nend")
+    == "2: expected a block, as in \"H S\", or END, but found \"H library sto-3g\""
+  expect refusal("basis\nH S\n1 1\nend\nbasis\n")
+    == "5: expected nothing after END, but found \"basis\""
+  expect refusal("basis\nI S\n1 1\nend\nECP\n").starts_with("5: effective core potentials")
+}
+
+test "writes shared exponents once" {
+  expect dialect.write(small_set(), Style { dialect: :nwchem, layout: :general }) == """
+    BASIS "ao basis" PRINT
+    H    S
+        13.01      0.02     0.0
+         0.122     0.5      1.0
+    C    S
+         7.87    -0.119
+         0.5      1.1
+    C    P
+         7.87     0.07
+         0.5      0.74
+    C    D
+         0.8     1.0
+    END
+
+    """
+}
