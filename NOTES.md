@@ -33,3 +33,4 @@
 - Blocks are written in order of orbital type, with the largest exponent first. Elements keep their order.
 - Comments aren't copied to the output.
 - A file holds one set. A second NWChem BASIS section is refused, and so is a reference to a library.
+- A GAMESS file is a $DATA group of element names and blocks, as libraries export it, with no title or coordinates. Its rows have to be numbered in order.

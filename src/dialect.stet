@@ -1,18 +1,19 @@
 // Reads a file in whichever dialect it has, and writes a set in a chosen one.
 import ./basis { BasisSet }
 import ./compare
+import ./dialects/gamess
 import ./dialects/gaussian
 import ./dialects/nwchem
 import ./dialects/reading { Line, Lines, Refusal }
 import ./dialects/writing { Section }
 import ./layout { Layout }
 
-pub type Dialect = gaussian | nwchem
+pub type Dialect = gaussian | nwchem | gamess
 
 // Returns the layouts that the dialect can express, with its usual one first.
 pub fn Dialect.layouts(self) -> List<Layout> {
   match self {
-    :gaussian => [:sp, :separate]
+    :gaussian | :gamess => [:sp, :separate]
     :nwchem => [:general, :sp, :separate]
   }
 }
@@ -21,6 +22,7 @@ pub fn read(text: Str) -> BasisSet {
   set = match detect(text) {
     :gaussian => gaussian.read(text)
     :nwchem => nwchem.read(text)
+    :gamess => gamess.read(text)
   }
 
   if set.is_empty() {
@@ -37,6 +39,7 @@ fn detect(text: Str) -> Dialect {
   var lines = Lines(text, any_comment)
   first = lines.next("a basis set")
   if nwchem.begins_with(first) { return :nwchem }
+  if gamess.begins_with(first) { return :gamess }
   if gaussian.begins_with(first) { return :gaussian }
   fail first.unexpected("the start of a basis set in a known dialect")
 }
@@ -52,6 +55,7 @@ pub fn write(set: BasisSet, style: Style) -> Text {
   text = match style.dialect {
     :gaussian => gaussian.write(sections)
     :nwchem => nwchem.write(sections)
+    :gamess => gamess.write(sections)
   }
 
   if not defines(text, set) {

@@ -23,14 +23,7 @@ pub fn read(text: Str) -> BasisSet {
     reading.add_functions(edit set, element, read_block(header, kind, lines.rows()))
   }
 
-  if lines.peek() is some(line) {
-    fail if line.starts_with("ecp") {
-      line.core_potential()
-    } else {
-      line.unexpected("nothing after END")
-    }
-  }
-
+  lines.require_end(after: "END")
   set
 }
 

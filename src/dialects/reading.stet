@@ -56,6 +56,18 @@ pub fn Lines.skip(edit self, word: Str) -> Bool {
   is_there
 }
 
+pub fn Lines.require_word(edit self, word: Str) {
+  line = @next(word)
+  if not line.is_only(word) { fail line.unexpected(word) }
+}
+
+// Refuses anything that follows the set, since the output would silently lack it.
+pub fn Lines.require_end(self, after: Str) {
+  line = @peek() else return
+  if line.starts_with("ecp") or line.starts_with("$ecp") { fail line.core_potential() }
+  fail line.unexpected("nothing after {after}")
+}
+
 // Reads all of the rows that come next, however many their header declared.
 pub fn Lines.rows(edit self) -> List<Line> {
   var rows = List<Line>()
