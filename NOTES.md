@@ -34,3 +34,5 @@
 - Comments aren't copied to the output.
 - A file holds one set. A second NWChem BASIS section is refused, and so is a reference to a library.
 - A GAMESS file is a $DATA group of element names and blocks, as libraries export it, with no title or coordinates. Its rows have to be numbered in order.
+- An element with two sections in a Gaussian, GAMESS or Turbomole file is refused. In the other dialects each block names its element, and they add up.
+- A set's name isn't read from the input. Turbomole output says `custom` unless `--name` is given.

@@ -5,16 +5,18 @@ import ./dialects/gamess
 import ./dialects/gaussian
 import ./dialects/nwchem
 import ./dialects/reading { Line, Lines, Refusal }
+import ./dialects/turbomole { SetName }
 import ./dialects/writing { Section }
 import ./layout { Layout }
 
-pub type Dialect = gaussian | nwchem | gamess
+pub type Dialect = gaussian | nwchem | gamess | turbomole
 
 // Returns the layouts that the dialect can express, with its usual one first.
 pub fn Dialect.layouts(self) -> List<Layout> {
   match self {
     :gaussian | :gamess => [:sp, :separate]
     :nwchem => [:general, :sp, :separate]
+    :turbomole => [:separate]
   }
 }
 
@@ -23,6 +25,7 @@ pub fn read(text: Str) -> BasisSet {
     :gaussian => gaussian.read(text)
     :nwchem => nwchem.read(text)
     :gamess => gamess.read(text)
+    :turbomole => turbomole.read(text)
   }
 
   if set.is_empty() {
@@ -40,11 +43,13 @@ fn detect(text: Str) -> Dialect {
   first = lines.next("a basis set")
   if nwchem.begins_with(first) { return :nwchem }
   if gamess.begins_with(first) { return :gamess }
+  if turbomole.begins_with(first) { return :turbomole }
   if gaussian.begins_with(first) { return :gaussian }
   fail first.unexpected("the start of a basis set in a known dialect")
 }
 
-pub data Style { dialect: Dialect, layout: Layout } where dialect.layouts().has(layout)
+pub data Style { dialect: Dialect, layout: Layout, name: SetName = turbomole.default_name }
+  where dialect.layouts().has(layout)
 
 // The text is read back before it's returned, so a bug in a writer can't spoil anyone's results.
 pub fn write(set: BasisSet, style: Style) -> Text {
@@ -56,6 +61,7 @@ pub fn write(set: BasisSet, style: Style) -> Text {
     :gaussian => gaussian.write(sections)
     :nwchem => nwchem.write(sections)
     :gamess => gamess.write(sections)
+    :turbomole => turbomole.write(sections, style.name)
   }
 
   if not defines(text, set) {

@@ -4,6 +4,7 @@ import io
 import system
 import ./basis { BasisSet }
 import ./dialect { Dialect, Style }
+import ./dialects/turbomole { SetName }
 import ./layout { Layout }
 
 // Converts, mixes and compares basis sets. An input's dialect is recognized from its contents.
@@ -11,9 +12,10 @@ type Command =
   | convert(file: cli.FileOrDash, Output)  // write a set in another dialect or layout
 
 data Output {
-  to: Dialect,      // the dialect to write
+  to: Dialect,  // the dialect to write
   layout: Layout?,  // how to group functions in blocks, if not in the dialect's usual way
-  out: cli.File?,   // where to write, in place of standard output
+  name: SetName = turbomole.default_name,  // what to call the set in a Turbomole file
+  out: cli.File?,  // where to write, in place of standard output
 }
 
 Command is cli.Cli
@@ -46,7 +48,7 @@ fn Output.style(self) -> Style {
     fail Trouble { message: "{@to.name} has no {layout.name} layout, so use {names}" }
   }
 
-  Style { dialect: @to, layout }
+  Style { dialect: @to, layout, name: @name }
 }
 
 fn Output.write(self, set: BasisSet, inputs: [cli.FileOrDash]) {

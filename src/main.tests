@@ -42,6 +42,15 @@ test "--layout splits a combined block, but only in ways that the dialect has" w
   })
 }
 
+test "--name names the set for Turbomole, and can't break the file" with scenarios {
+  with_tool(() => {
+    expect run_command("convert pair --to turbomole").stdout.contains("\nc custom\n")
+    expect run_command("convert pair --to turbomole --name 6-31G").stdout.contains("\nc 6-31G\n")
+    bad = run_command("convert pair --to turbomole --name a#b")
+    expect bad.exit_code == 2 and bad.stderr.contains("has to be one word of ASCII")
+  })
+}
+
 test "a byte-order mark, and a comment that isn't UTF-8, are accepted" with scenarios {
   with_tool(() => {
     input = concat([[0xef, 0xbb, 0xbf], "! Sch", [0xe4], "fer\n", pair])

@@ -22,7 +22,11 @@ pub fn Line.starts_with(self, word: Str) -> Bool { @words[0].equals_no_case_asci
 
 const starts_number = ascii_set("0123456789.+-")
 
-fn Line.is_row(self) -> Bool { starts_number.has(@words[0][0]) }
+// A row begins with a number. So does a Turbomole header, such as "3 s", but a letter follows that.
+fn Line.is_row(self) -> Bool {
+  is_header = @words.get(1) is some(second) and second.size == 1 and second[0].is_letter()
+  starts_number.has(@words[0][0]) and not is_header
+}
 
 // The lines of a file, and how many of them have been read.
 pub type Lines { all: List<Line>, position: Size = 0, last_number: Int }
