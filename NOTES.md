@@ -36,3 +36,4 @@
 - A GAMESS file is a $DATA group of element names and blocks, as libraries export it, with no title or coordinates. Its rows have to be numbered in order.
 - An element with two sections in a Gaussian, GAMESS or Turbomole file is refused. In the other dialects each block names its element, and they add up.
 - A set's name isn't read from the input. Turbomole output says `custom` unless `--name` is given.
+- In a Molpro file, an exponent that's in no `c` card's range is a function by itself, with weight 1.

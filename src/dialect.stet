@@ -3,13 +3,14 @@ import ./basis { BasisSet }
 import ./compare
 import ./dialects/gamess
 import ./dialects/gaussian
+import ./dialects/molpro
 import ./dialects/nwchem
 import ./dialects/reading { Line, Lines, Refusal }
 import ./dialects/turbomole { SetName }
 import ./dialects/writing { Section }
 import ./layout { Layout }
 
-pub type Dialect = gaussian | nwchem | gamess | turbomole
+pub type Dialect = gaussian | nwchem | gamess | turbomole | molpro
 
 // Returns the layouts that the dialect can express, with its usual one first.
 pub fn Dialect.layouts(self) -> List<Layout> {
@@ -17,6 +18,7 @@ pub fn Dialect.layouts(self) -> List<Layout> {
     :gaussian | :gamess => [:sp, :separate]
     :nwchem => [:general, :sp, :separate]
     :turbomole => [:separate]
+    :molpro => [:general, :separate]
   }
 }
 
@@ -26,6 +28,7 @@ pub fn read(text: Str) -> BasisSet {
     :nwchem => nwchem.read(text)
     :gamess => gamess.read(text)
     :turbomole => turbomole.read(text)
+    :molpro => molpro.read(text)
   }
 
   if set.is_empty() {
@@ -37,10 +40,11 @@ pub fn read(text: Str) -> BasisSet {
 
 const any_comment = ascii_set("!#")
 
-// No two dialects begin in the same way, so the first line that isn't a comment decides.
+// The first line that isn't a comment decides. Molpro's "basis =" is tried before NWChem's "basis".
 fn detect(text: Str) -> Dialect {
   var lines = Lines(text, any_comment)
   first = lines.next("a basis set")
+  if molpro.begins_with(first) { return :molpro }
   if nwchem.begins_with(first) { return :nwchem }
   if gamess.begins_with(first) { return :gamess }
   if turbomole.begins_with(first) { return :turbomole }
@@ -62,6 +66,7 @@ pub fn write(set: BasisSet, style: Style) -> Text {
     :nwchem => nwchem.write(sections)
     :gamess => gamess.write(sections)
     :turbomole => turbomole.write(sections, style.name)
+    :molpro => molpro.write(sections)
   }
 
   if not defines(text, set) {

@@ -39,8 +39,10 @@ pub fn Lines.new(text: Str, comment: AsciiSet) -> Lines {
     if words.size > 0 { all.push(Line { number: index + 1, words }) }
   }
 
-  Lines { all, last_number: raw_lines.size }
+  Lines.of(all, raw_lines.size)
 }
+
+pub fn Lines.of(take all: List<Line>, last_number: Int) -> Lines { Lines { all, last_number } }
 
 pub fn Lines.peek(self) -> Line? { @all.get(@position) }
 
@@ -134,12 +136,12 @@ pub fn read_block(header: Line, columns: [Orbital], lines: [Line]) -> Block {
 }
 
 pub fn functions_of(header: Line, block: Block) -> List<Function> {
-  functions = block.functions()
-  if functions.any(function => function.primitives.is_empty()) {
-    fail header.refusal("a function's weights are all zero")
-  }
+  block.functions().map(function => header.nonzero(function))
+}
 
-  functions
+pub fn Line.nonzero(self, take function: Function) -> Function {
+  if function.primitives.is_empty() { fail @refusal("a function's weights are all zero") }
+  function
 }
 
 // Adds an element in a dialect that gives each one a single section. A second section usually means
