@@ -17,7 +17,8 @@
 1. Every exponent and nonzero weight keeps its exact decimal value.
 2. Regrouping never loses, adds or changes a function. So two exponents share a row only when they
    are exactly equal.
-3. A block whose declared count is wrong is refused, and so is a file that was cut short.
+3. A block whose declared count is wrong is refused, and so is a file that stops partway through
+   an element.
 4. Each element comes from the set that I named for it. If it's missing there, it's never filled
    from another set unless I asked for that.
 5. Two files are called the same exactly when they define the same functions, however they are laid

@@ -1,6 +1,6 @@
 import ./basis { Entry }
 import ./elements { Element }
-import ./samples { SampleFunction, refusal_from, set_of }
+import ./samples { SampleFunction, refusal_from, set_of, small_set }
 
 fn every_style() -> List<Style> {
   Dialect.all.flat_map(dialect => dialect.layouts().map(layout => Style { dialect, layout }))
@@ -52,4 +52,16 @@ test "a file that isn't a basis set is refused" {
   expect refusal_from(() => read("****\n")) == "1: the file defines no elements"
   expect refusal_from(() => read("\nDear Ann,\n"))
     == "2: expected the start of a basis set in a known dialect, but found \"Dear Ann,\""
+}
+
+test "a file that's cut short inside a section is refused" {
+  for style in every_style() {
+    text = write(small_set(), style).trim_end()
+    for size in 0..text.size {
+      // Gaussian's dialect marks only the end of each element, so a cut just there can't be seen.
+      cut = text[..size]
+      if style.dialect is :gaussian and cut.trim_end().ends_with("****") { continue }
+      expect read(cut) fails Refusal { .. }
+    }
+  }
 }

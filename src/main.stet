@@ -3,6 +3,7 @@ import cli
 import io
 import system
 import ./basis { BasisSet }
+import ./compare
 import ./dialect { Dialect, Style }
 import ./dialects/turbomole { SetName }
 import ./layout { Layout }
@@ -10,6 +11,8 @@ import ./layout { Layout }
 // Converts, mixes and compares basis sets. An input's dialect is recognized from its contents.
 type Command =
   | convert(file: cli.FileOrDash, Output)  // write a set in another dialect or layout
+  // say whether two files define the same functions
+  | compare(first: cli.FileOrDash, second: cli.FileOrDash)
 
 data Output {
   to: Dialect,  // the dialect to write
@@ -21,7 +24,8 @@ data Output {
 Command is cli.Cli
 Output is cli.Cli { to as "--to", layout as "--layout", out as "-o --out FILE" }
 
-// As with diff, exit code 1 is kept for files that differ.
+// The exit codes are those of diff.
+const different: u8 = 1
 const trouble: u8 = 2
 
 // Why the command couldn't be carried out, in words for the user.
@@ -62,9 +66,25 @@ fn Output.write(self, set: BasisSet, inputs: [cli.FileOrDash]) {
   io.save_or_print(@out?.path(), add => add(text))
 }
 
+fn compare_files(first: cli.FileOrDash, second: cli.FileOrDash) -> u8 {
+  found = compare.differences(read_set(first), read_set(second))
+  if found.is_empty() {
+    Console.print("same")
+    return 0
+  }
+
+  Console.print("different")
+  for difference in found {
+    Console.print(difference.describe(name_of(first), name_of(second)))
+  }
+
+  different
+}
+
 fn run(command: Command) -> u8 {
   match command {
     :convert(file, output) => output.write(read_set(file), [file])
+    :compare(first, second) => return compare_files(first, second)
   }
 
   0

@@ -4,12 +4,14 @@ import server/scenarios {
 }
 
 const pople: [u8] = embed "../examples/6-31g.gbs"
+const dunning: [u8] = embed "../examples/cc-pvdz.nw"
 const pair = "C 0\nS 1 1.00\n.5D0 1\nP 1 1.00\n0.50 -2\n****\n"
 const combined_pair = "C     0\nSP   1   1.00\n     0.5     1.0    -2.0\n****\n"
 
 fn with_tool(scene: fn()) {
   files: List<(Str, [u8])> = [
     ("pople", pople),
+    ("dunning", dunning),
     ("pair", pair.bytes),
     ("miscounted", "H 0\nS 2 1.00\n1 1\n****\n".bytes),
     ("old", "what was there".bytes),
@@ -88,4 +90,40 @@ test "two runs that write one file act as if one ran after the other" with scena
       "convert pair --to gaussian -o old",
     )
   )
+}
+
+test "compare recognizes a set in every dialect and layout" with scenarios {
+  file = each("pople", "dunning")
+  with_tool(() => {
+    for target in Dialect.all {
+      for layout in target.layouts() {
+        converted = run_command("convert {file} --to {target.name} --layout {layout.name}").stdout
+        expect run_command("compare {file} -", input: converted)
+          == CommandResult { stdout: "same\n" }
+      }
+    }
+  })
+}
+
+test "compare lists what only one file has, and exits with 1" with scenarios {
+  with_tool(() => {
+    other = "basis\nC SP\n0.5 1 -2.0000000000000000001\nHe S\n1 1\nend"
+    expect run_command("compare pair -", input: other) == CommandResult {
+      exit_code: 1,
+      stdout: """
+        different
+        He: only in standard input
+        C: only in pair: p (0.5, -2.0)
+        C: only in standard input: p (0.5, -2.0000000000000000001)
+
+        """,
+    }
+  })
+}
+
+test "compare gives no verdict on a file that it refuses" with scenarios {
+  with_tool(() => {
+    expect run_command("compare miscounted miscounted")
+      == refused("miscounted:2: the block's count is 2, but it has 1 row")
+  })
 }
