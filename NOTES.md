@@ -38,3 +38,4 @@
 - An element with two sections in a Gaussian, GAMESS or Turbomole file is refused. In the other dialects each block names its element, and they add up.
 - A set's name isn't read from the input. Turbomole output says `custom` unless `--name` is given.
 - In a Molpro file, an exponent that's in no `c` card's range is a function by itself, with weight 1.
+- An element that two `--take` options name is refused. Each element taken from `--fallback` is reported on standard error.

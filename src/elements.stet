@@ -33,6 +33,19 @@ pub fn parse_list(text: Str) -> List<Element>? {
   listed
 }
 
+// A list of elements as it's given on the command line.
+pub data ElementList { members: List<Element> }
+
+pub ElementList is Shown {
+  fn text(self) -> Text { @members.map(element => element.symbol).join(",") }
+}
+
+pub ElementList is FromText {
+  misfit = "has to list elements, as in H or C,N-F"
+
+  fn read(text: Str) -> ElementList? { ElementList { members: try parse_list(text) } }
+}
+
 pub table Element | symbol: Str {
   hydrogen        | "H"
   helium          | "He"

@@ -6,13 +6,23 @@ import ./basis { BasisSet }
 import ./compare
 import ./dialect { Dialect, Style }
 import ./dialects/turbomole { SetName }
+import ./elements { ElementList }
 import ./layout { Layout }
+import ./mix { MixError, Request }
 
 // Converts, mixes and compares basis sets. An input's dialect is recognized from its contents.
 type Command =
   | convert(file: cli.FileOrDash, Output)  // write a set in another dialect or layout
   // say whether two files define the same functions
+  | mix(Mix, Output)                       // assemble a set from several files, element by element
   | compare(first: cli.FileOrDash, second: cli.FileOrDash)
+
+data Mix {
+  parts: Parts,               // take these elements, such as H or C,N-F, from this file
+  fallback: cli.FileOrDash?,  // where to get an element that its own file lacks
+}
+
+type Parts = List<(ElementList, cli.FileOrDash)> where it.size > 0, "at least one is needed"
 
 data Output {
   to: Dialect,  // the dialect to write
@@ -22,6 +32,7 @@ data Output {
 }
 
 Command is cli.Cli
+Mix is cli.Cli { parts as "-t --take ELEMENTS=FILE" }
 Output is cli.Cli { to as "--to", layout as "--layout", out as "-o --out FILE" }
 
 // The exit codes are those of diff.
@@ -66,6 +77,42 @@ fn Output.write(self, set: BasisSet, inputs: [cli.FileOrDash]) {
   io.save_or_print(@out?.path(), add => add(text))
 }
 
+fn mix_files(options: Mix, output: Output) {
+  files = options.parts.map(part => part.1)
+  sources = files.map(file => read_set(file))
+  fallback = options.fallback.map(file => read_set(file))
+  var requests = List<Request>()
+  for source, (wanted, _) in options.parts {
+    for element in wanted.members { requests.push(Request { element, source }) }
+  }
+
+  set = mix.assemble(requests, sources, fallback) catch MixError(problem) {
+    fail Trouble { message: explain(problem, files, options.fallback) }
+  }
+
+  output.write(set, if options.fallback is some(spare) { files + [spare] } else { files })
+  for request in requests {
+    if not sources[request.source].has(request.element) {
+      note("{lacks(request, files)}, so it was taken from the fallback")
+    }
+  }
+}
+
+fn explain(problem: MixError, files: [cli.FileOrDash], fallback: cli.FileOrDash?) -> Text {
+  match problem {
+    :named_twice(element) => "{element.symbol} is named in more than one --take"
+    :missing(request) if fallback is some(spare) =>
+      "{lacks(request, files)}, and nor has {name_of(spare)}"
+    :missing(request) => lacks(request, files)
+  }
+}
+
+fn lacks(request: Request, files: [cli.FileOrDash]) -> Text {
+  "{name_of(files[request.source])} has no {request.element.symbol}"
+}
+
+fn note(message: Str) { Log.line("basis: note: {system.unquoted_line(message)}") }
+
 fn compare_files(first: cli.FileOrDash, second: cli.FileOrDash) -> u8 {
   found = compare.differences(read_set(first), read_set(second))
   if found.is_empty() {
@@ -84,6 +131,7 @@ fn compare_files(first: cli.FileOrDash, second: cli.FileOrDash) -> u8 {
 fn run(command: Command) -> u8 {
   match command {
     :convert(file, output) => output.write(read_set(file), [file])
+    :mix(options, output) => mix_files(options, output)
     :compare(first, second) => return compare_files(first, second)
   }
 

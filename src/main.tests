@@ -127,3 +127,54 @@ test "compare gives no verdict on a file that it refuses" with scenarios {
       == refused("miscounted:2: the block's count is 2, but it has 1 row")
   })
 }
+
+test "mix takes each element from the file that's named for it" with scenarios {
+  with_tool(() => {
+    expect run_command(
+      "mix --take C=pair -t he-Li=- --to molpro",
+      input: "basis=\{s,Li,3;s,C,9;p,He,2}",
+    )
+      == CommandResult {
+        stdout: """
+          basis=\{
+          s, C, 0.5
+          c, 1.1, 1.0
+          p, C, 0.5
+          c, 1.1, -2.0
+          p, He, 2.0
+          c, 1.1, 1.0
+          s, Li, 3.0
+          c, 1.1, 1.0
+          }
+
+          """,
+      }
+  })
+}
+
+test "mix fills a missing element only from a fallback, and says so" with scenarios {
+  with_tool(() => {
+    command = "mix -t H=dunning -t C,O=pople --to nwchem -o new"
+    expect run_command(command) == refused("pople has no O")
+    expect run_command("{command} --fallback pair") == refused("pople has no O, and nor has pair")
+    expect read_file("new") is none
+    expect run_command("{command} --fallback dunning") == CommandResult {
+      stderr: "basis: note: pople has no O, so it was taken from the fallback\n",
+    }
+
+    expect run_command("compare new dunning").stdout == "different\nC: only in new\n"
+  })
+}
+
+test "mix refuses an unclear request" with scenarios {
+  with_tool(() => {
+    expect run_command("mix -t H=dunning -t H,C=pople --to nwchem")
+      == refused("H is named in more than one --take")
+    expect run_command("mix -t H=pople --fallback pair --to nwchem -o pair")
+      == refused("the output would overwrite the input pair")
+    nothing = run_command("mix --to nwchem")
+    expect nothing.exit_code == 2 and nothing.stderr.contains("--take: at least one is needed")
+    unknown = run_command("mix -t Q=pople --to nwchem")
+    expect unknown.exit_code == 2 and unknown.stderr.contains("has to list elements")
+  })
+}
