@@ -12,10 +12,14 @@ import ./mix { MixError, Request }
 
 // Converts, mixes and compares basis sets. An input's dialect is recognized from its contents.
 type Command =
-  | convert(file: cli.FileOrDash, Output)  // write a set in another dialect or layout
+  | convert(file: cli.FileOrDash, Selection, Output)  // write a set in another dialect or layout
   // say whether two files define the same functions
-  | mix(Mix, Output)                       // assemble a set from several files, element by element
-  | compare(first: cli.FileOrDash, second: cli.FileOrDash)
+  | mix(Mix, Output)  // assemble a set from several files, element by element
+  | compare(first: cli.FileOrDash, second: cli.FileOrDash, Selection)
+
+data Selection {
+  elements: ElementList?,  // use only these elements, such as H or C,N-F
+}
 
 data Mix {
   parts: Parts,               // take these elements, such as H or C,N-F, from this file
@@ -32,6 +36,7 @@ data Output {
 }
 
 Command is cli.Cli
+Selection is cli.Cli { elements as "-e --elements LIST" }
 Mix is cli.Cli { parts as "-t --take ELEMENTS=FILE" }
 Output is cli.Cli { to as "--to", layout as "--layout", out as "-o --out FILE" }
 
@@ -52,6 +57,15 @@ fn read_set(file: cli.FileOrDash) -> BasisSet {
   // Old files have authors' names in other encodings. Outside a comment, such bytes are refused.
   dialect.read(bytes.utf8_lossy()) catch refusal {
     fail Trouble { message: "{name_of(file)}:{refusal.line_number}: {refusal.message}" }
+  }
+}
+
+fn Selection.read(self, file: cli.FileOrDash) -> BasisSet {
+  set = read_set(file)
+  wanted = @elements else return set
+  requests = wanted.members.map(element => Request { element, source: 0 })
+  mix.assemble(requests, [set], fallback: none) catch MixError(problem) {
+    fail Trouble { message: explain(problem, [file], fallback: none) }
   }
 }
 
@@ -113,8 +127,8 @@ fn lacks(request: Request, files: [cli.FileOrDash]) -> Text {
 
 fn note(message: Str) { Log.line("basis: note: {system.unquoted_line(message)}") }
 
-fn compare_files(first: cli.FileOrDash, second: cli.FileOrDash) -> u8 {
-  found = compare.differences(read_set(first), read_set(second))
+fn compare_files(first: cli.FileOrDash, second: cli.FileOrDash, selection: Selection) -> u8 {
+  found = compare.differences(selection.read(first), selection.read(second))
   if found.is_empty() {
     Console.print("same")
     return 0
@@ -130,16 +144,16 @@ fn compare_files(first: cli.FileOrDash, second: cli.FileOrDash) -> u8 {
 
 fn run(command: Command) -> u8 {
   match command {
-    :convert(file, output) => output.write(read_set(file), [file])
+    :convert(file, selection, output) => output.write(selection.read(file), [file])
     :mix(options, output) => mix_files(options, output)
-    :compare(first, second) => return compare_files(first, second)
+    :compare(first, second, selection) => return compare_files(first, second, selection)
   }
 
   0
 }
 
 fn main() -> u8 {
-  command = cli.read<Command>("basis") catch e { return cli.report(e) }
+  command = cli.read<Command>("basis", reject_repeats: true) catch e { return cli.report(e) }
   run(command) catch e {
     message = match e {
       Trouble(problem) => problem.message

@@ -178,3 +178,18 @@ test "mix refuses an unclear request" with scenarios {
     expect unknown.exit_code == 2 and unknown.stderr.contains("has to list elements")
   })
 }
+
+test "--elements narrows a conversion or a comparison, and every one has to be there"
+    with scenarios {
+  with_tool(() => {
+    carbon = run_command("convert pople -e C --to gamess").stdout
+    expect run_command("compare pople -", input: carbon).stdout == "different\nH: only in pople\n"
+    expect run_command("compare pople - -e C", input: carbon) == CommandResult { stdout: "same\n" }
+    expect run_command("convert pople -e C,N --to gamess") == refused("pople has no N")
+    expect run_command("compare pople pople -e N") == refused("pople has no N")
+
+    // Keeping only the last list would silently drop an element.
+    twice = run_command("convert pople -e H -e C --to gamess")
+    expect twice.exit_code == 2 and twice.stderr.contains("was given twice")
+  })
+}
