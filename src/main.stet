@@ -12,9 +12,11 @@ import ./mix { MixError, Request }
 
 // Converts, mixes and compares basis sets. An input's dialect is recognized from its contents.
 type Command =
-  | convert(file: cli.FileOrDash, Selection, Output)  // write a set in another dialect or layout
+  // write a set in another dialect or layout
+  | convert(file: cli.FileOrDash, Selection, Output)
+  // assemble a set from several files, element by element
+  | mix(Mix, Output)
   // say whether two files define the same functions
-  | mix(Mix, Output)  // assemble a set from several files, element by element
   | compare(first: cli.FileOrDash, second: cli.FileOrDash, Selection)
 
 data Selection {

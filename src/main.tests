@@ -193,3 +193,12 @@ test "--elements narrows a conversion or a comparison, and every one has to be t
     expect twice.exit_code == 2 and twice.stderr.contains("was given twice")
   })
 }
+
+test "the help describes each command" with scenarios {
+  with_tool(() => {
+    help = run_command("--help").stdout.words().list().join(" ")
+    expect help.contains("convert FILE write a set")
+    expect help.contains("mix assemble a set")
+    expect help.contains("compare FIRST SECOND say whether")
+  })
+}
