@@ -12,6 +12,9 @@
   its potential, so a file that has one is refused, and is never converted without it.
 - **What of orbital types above k (l = 7)?** They are refused, since the dialects disagree about
   their letters. L means s and p combined in some, and l = 8 in others.
+- **Is a file that doesn't say "spherical" or "cartesian" one or the other?** Each program has its
+  own default, and library files often leave the word out. So such a file compares as the same as
+  either kind, and in a mix it goes with what the other files say.
 
 ## Rules that must always hold
 1. Every exponent and nonzero weight keeps its exact decimal value.
@@ -40,3 +43,4 @@
 - In a Molpro file, an exponent that's in no `c` card's range is a function by itself, with weight 1.
 - An element that two `--take` options name is refused. Each element taken from `--fallback` is reported on standard error.
 - An element that `--elements` lists has to be in each input, even for `compare`.
+- The word spherical or cartesian is dropped from a set that has only s and p functions, where it changes nothing.

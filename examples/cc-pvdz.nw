@@ -1,5 +1,5 @@
 # cc-pVDZ for hydrogen and oxygen, in NWChem's dialect
-BASIS "ao basis" PRINT
+BASIS "ao basis" SPHERICAL PRINT
 H    S
       1.301000E+01           1.968500E-02           0.000000E+00
       1.962000E+00           1.379770E-01           0.000000E+00

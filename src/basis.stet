@@ -23,7 +23,25 @@ pub fn Function.new(orbital: Orbital, terms: [Primitive]) -> Function {
 
 pub fn Function.exponents(self) -> List<Exponent> { @primitives.map(term => term.exponent) }
 
-// One element's part of a basis set.
-pub data Entry { functions: List<Function> }
+// Whether a d function has five components or six, and so on for the higher types.
+pub type Harmonics = spherical | cartesian
+
+// One element's part of a basis set. `harmonics` is none if its file didn't say, or if it has only
+// s and p functions, which are the same either way.
+pub data Entry { functions: List<Function>, harmonics: Harmonics? = none }
 
 pub type BasisSet = Map<Element, Entry>
+
+pub fn with_harmonics(take set: BasisSet, stated: Harmonics?) -> BasisSet {
+  if stated is none { return set }
+  for _, edit entry in set {
+    if entry.functions.any(function => function.orbital is not :s | :p) { entry.harmonics = stated }
+  }
+
+  set
+}
+
+// A set that was mixed from several files may have both kinds.
+pub fn harmonics_in(set: BasisSet) -> List<Harmonics> {
+  Harmonics.all.filter(kind => set.any((_, entry) => entry.harmonics == kind))
+}

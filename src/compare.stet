@@ -1,10 +1,13 @@
 // Says whether two basis sets define the same functions, and where they don't.
-import ./basis { BasisSet, Function }
+import ./basis { BasisSet, Function, Harmonics }
 import ./elements { Element }
 
 pub type Side = first | second
 
-pub type Difference = element_only_in(Side, Element) | function_only_in(Side, Element, Function)
+pub type Difference =
+  | element_only_in(Side, Element)
+  | function_only_in(Side, Element, Function)
+  | harmonics(Element, first: Harmonics, second: Harmonics)
 
 // The order of elements and of functions doesn't matter, but how often a function occurs does.
 pub fn differences(first: BasisSet, second: BasisSet) -> List<Difference> {
@@ -20,6 +23,10 @@ fn differences_in(element: Element, first: BasisSet, second: BasisSet) -> List<D
 
   b = second.get(element) else return [:element_only_in(:first, element)]
   var found = List<Difference>()
+  if a.harmonics is some(one) and b.harmonics is some(other) and one != other {
+    found.push(:harmonics(element, one, other))
+  }
+
   for function in unmatched(a.functions, b.functions) {
     found.push(:function_only_in(:first, element, function))
   }
@@ -45,6 +52,8 @@ pub fn Difference.describe(self, first_name: Str, second_name: Str) -> Text {
   match self {
     :element_only_in(side, element) =>
       "{element.symbol}: only in {side.choose(first_name, second_name)}"
+    :harmonics(element, first, second) =>
+      "{element.symbol}: {first.name} in {first_name}, but {second.name} in {second_name}"
     :function_only_in(side, element, function) => {
       "{element.symbol}: only in {side.choose(first_name, second_name)}: {formula(function)}"
     }

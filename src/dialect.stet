@@ -22,6 +22,9 @@ pub fn Dialect.layouts(self) -> List<Layout> {
   }
 }
 
+// The other programs choose between spherical and cartesian functions elsewhere in a job's input.
+pub fn Dialect.records_harmonics(self) -> Bool { self is :nwchem | :molpro }
+
 pub fn read(text: Str) -> BasisSet {
   set = match detect(text) {
     :gaussian => gaussian.read(text)
@@ -43,6 +46,7 @@ const any_comment = ascii_set("!#")
 // The first line that isn't a comment decides. Molpro's "basis =" is tried before NWChem's "basis".
 fn detect(text: Str) -> Dialect {
   var lines = Lines(text, any_comment)
+  _ = lines.harmonics()
   first = lines.next("a basis set")
   if molpro.begins_with(first) { return :molpro }
   if nwchem.begins_with(first) { return :nwchem }
@@ -55,18 +59,23 @@ fn detect(text: Str) -> Dialect {
 pub data Style { dialect: Dialect, layout: Layout, name: SetName = turbomole.default_name }
   where dialect.layouts().has(layout)
 
+// The set has both spherical and cartesian functions, and the dialect can say only one.
+pub data MixedHarmonics {}
+
 // The text is read back before it's returned, so a bug in a writer can't spoil anyone's results.
 pub fn write(set: BasisSet, style: Style) -> Text {
+  stated = basis.harmonics_in(set)
+  if stated.size > 1 and style.dialect.records_harmonics() { fail MixedHarmonics {} }
   sections = set.map((element, entry) => {
     Section { element, blocks: layout.arrange(entry.functions, style.layout) }
   })
 
   text = match style.dialect {
     :gaussian => gaussian.write(sections)
-    :nwchem => nwchem.write(sections)
+    :nwchem => nwchem.write(sections, stated.first())
     :gamess => gamess.write(sections)
     :turbomole => turbomole.write(sections, style.name)
-    :molpro => molpro.write(sections)
+    :molpro => molpro.write(sections, stated.first())
   }
 
   if not defines(text, set) {

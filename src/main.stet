@@ -2,9 +2,9 @@
 import cli
 import io
 import system
-import ./basis { BasisSet }
+import ./basis { BasisSet, Harmonics }
 import ./compare
-import ./dialect { Dialect, Style }
+import ./dialect { Dialect, MixedHarmonics, Style }
 import ./dialects/turbomole { SetName }
 import ./elements { ElementList }
 import ./layout { Layout }
@@ -33,6 +33,7 @@ type Parts = List<(ElementList, cli.FileOrDash)> where it.size > 0, "at least on
 data Output {
   to: Dialect,  // the dialect to write
   layout: Layout?,  // how to group functions in blocks, if not in the dialect's usual way
+  harmonics: Harmonics?,  // the kind of d and higher functions, whatever the inputs say
   name: SetName = turbomole.default_name,  // what to call the set in a Turbomole file
   out: cli.File?,  // where to write, in place of standard output
 }
@@ -40,7 +41,10 @@ data Output {
 Command is cli.Cli
 Selection is cli.Cli { elements as "-e --elements LIST" }
 Mix is cli.Cli { parts as "-t --take ELEMENTS=FILE" }
-Output is cli.Cli { to as "--to", layout as "--layout", out as "-o --out FILE" }
+
+Output is cli.Cli {
+  to as "--to", layout as "--layout", harmonics as "--harmonics", out as "-o --out FILE"
+}
 
 // The exit codes are those of diff.
 const different: u8 = 1
@@ -82,15 +86,27 @@ fn Output.style(self) -> Style {
   Style { dialect: @to, layout, name: @name }
 }
 
-fn Output.write(self, set: BasisSet, inputs: [cli.FileOrDash]) {
+fn Output.write(self, take given: BasisSet, inputs: [cli.FileOrDash]) {
   for input in inputs {
     if @out is some(out) and input.path() is some(path) and io.is_same_file(out.path(), path) {
       fail Trouble { message: "the output would overwrite the input {input.text()}" }
     }
   }
 
-  text = dialect.write(set, @style())
+  set = basis.with_harmonics(given, @harmonics)
+  text = dialect.write(set, @style()) catch MixedHarmonics(_) {
+    fail Trouble {
+      message: "the set is partly spherical and partly cartesian, so choose with --harmonics",
+    }
+  }
+
   io.save_or_print(@out?.path(), add => add(text))
+  stated = basis.harmonics_in(set).map(kind => "{kind.name}")
+  if not stated.is_empty() and not @to.records_harmonics() {
+    note(
+      "a {@to.name} file can't say that its functions are {stated.join(" and ")}, so say that in the job"
+    )
+  }
 }
 
 fn mix_files(options: Mix, output: Output) {

@@ -1,6 +1,6 @@
 // These tests run the real main on a simulated machine.
 import server/scenarios {
-  CommandResult, check_all_or_nothing, check_concurrent, read_file, run_command,
+  CommandResult, check_all_or_nothing, check_concurrent, read_file, run_command, write_file,
 }
 
 const pople: [u8] = embed "../examples/6-31g.gbs"
@@ -200,5 +200,45 @@ test "the help describes each command" with scenarios {
     expect help.contains("convert FILE write a set")
     expect help.contains("mix assemble a set")
     expect help.contains("compare FIRST SECOND say whether")
+  })
+}
+
+const cartesian_d = "cartesian\n****\nO 0\nD 1 1.00\n1.185 1\n****\nH 0\nS 1 1.00\n1 1\n****\n"
+
+test "spherical or cartesian is kept where the dialect can say it, and noted elsewhere"
+    with scenarios {
+  with_tool(() => {
+    molpro = run_command("convert dunning --to molpro")
+    expect molpro.stdout.starts_with("spherical\nbasis=") and molpro.stderr == ""
+    expect run_command("convert - --to nwchem", input: molpro.stdout).stdout
+      .starts_with("BASIS \"ao basis\" SPHERICAL PRINT\n")
+    expect run_command("convert dunning --to gaussian").stderr
+      == "basis: note: a gaussian file can't say that its functions are spherical, so say that in the job\n"
+    expect run_command("convert dunning -e H --to gaussian").stderr == ""
+  })
+}
+
+test "mix doesn't choose between spherical and cartesian by itself" with scenarios {
+  with_tool(() => {
+    write_file("cartesian", cartesian_d.replace("O 0", "N 0"))
+    expect run_command("mix -t O=dunning -t N=cartesian --to nwchem")
+      == refused("the set is partly spherical and partly cartesian, so choose with --harmonics")
+    expect run_command("mix -t O=dunning -t N=cartesian --to molpro --harmonics cartesian").stdout
+      .starts_with("cartesian\n")
+    expect run_command("mix -t O=dunning -t H=cartesian --to molpro").stdout
+      .starts_with("spherical\n")
+  })
+}
+
+test "compare tells spherical from cartesian, only for d functions and above" with scenarios {
+  with_tool(() => {
+    write_file("spherical", cartesian_d.replace("cartesian", "spherical"))
+    expect run_command("compare spherical -", input: cartesian_d) == CommandResult {
+      exit_code: 1,
+      stdout: "different\nO: spherical in spherical, but cartesian in standard input\n",
+    }
+
+    expect run_command("compare spherical -", input: cartesian_d.trim_prefix("cartesian")).stdout
+      == "same\n"
   })
 }

@@ -18,6 +18,7 @@ pub fn begins_with(line: Line) -> Bool { line.is_only(separator) or line.words.l
 
 pub fn read(text: Str) -> BasisSet {
   var lines = Lines(text, comment: "!"), set = BasisSet()
+  harmonics = lines.harmonics()  // Psi4 adds this line, which Gaussian itself doesn't accept.
   _ = lines.skip(separator)
   while lines.peek() is not none {
     header = lines.next("an element")
@@ -27,7 +28,7 @@ pub fn read(text: Str) -> BasisSet {
     for element in named { reading.add_element(edit set, header, element, functions) }
   }
 
-  set
+  basis.with_harmonics(set, harmonics)
 }
 
 // Several elements may share a section. In a library file, each symbol has a minus sign before it.

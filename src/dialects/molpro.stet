@@ -5,7 +5,7 @@
 //     s, H, 13.01, 1.962, 0.4446, 0.122
 //     c, 1.3, 0.019685, 0.137977, 0.478148
 //     }
-import ../basis { BasisSet, Function, Primitive }
+import ../basis { BasisSet, Function, Harmonics, Primitive }
 import ../blocks { Block }
 import ../number { Number }
 import ./reading { Line, Lines, Refusal }
@@ -22,6 +22,7 @@ pub fn begins_with(line: Line) -> Bool {
 pub fn read(text: Str) -> BasisSet {
   spread = text.replace("\{", ";\{;").replace("}", ";};")
   var cards = cards_in(spread), set = BasisSet()
+  harmonics = cards.harmonics()
   cards.require_word("basis")
   cards.require_word("\{")
   while not cards.skip("}") {
@@ -36,7 +37,7 @@ pub fn read(text: Str) -> BasisSet {
   }
 
   cards.require_end(after: "}")
-  set
+  basis.with_harmonics(set, harmonics)
 }
 
 // A card ends at a semicolon, or with its line.
@@ -119,8 +120,10 @@ fn read_contraction(card: Line, exponent_count: Size) -> (Range, List<Number>) {
   (range, weights)
 }
 
-pub fn write(sections: [Section]) -> Text {
-  var text = "basis=\{\n"
+pub fn write(sections: [Section], harmonics: Harmonics?) -> Text {
+  var text = ""
+  if harmonics is some(kind) { text.add("{kind.name}\n") }
+  text.add("basis=\{\n")
   for section in sections {
     for block in section.blocks {
       exponents = block.rows.map(row => row.exponent.text()).join(", ")

@@ -5,7 +5,7 @@
 //          0.4446    0.478148    0.0
 //          0.122     0.50124     1.0
 //     END
-import ../basis { BasisSet, Function, Orbital }
+import ../basis { BasisSet, Function, Harmonics, Orbital }
 import ./reading { Line, Lines }
 import ./writing { Section }
 
@@ -15,7 +15,7 @@ pub fn begins_with(line: Line) -> Bool { line.starts_with("basis") or line.is_on
 
 pub fn read(text: Str) -> BasisSet {
   var lines = Lines(text, comment: "#"), set = BasisSet()
-  read_opening(lines.next("BASIS"))
+  harmonics = read_opening(lines.next("BASIS"))
   while not lines.skip("end") {
     header = lines.next("END")
     [symbol, kind] = header.words else fail header.unexpected("a block, as in \"H S\", or END")
@@ -24,24 +24,29 @@ pub fn read(text: Str) -> BasisSet {
   }
 
   lines.require_end(after: "END")
-  set
+  basis.with_harmonics(set, harmonics)
 }
 
 // These options don't change what the functions are.
 const harmless_options: List<Text> = ["print", "noprint", "segment", "nosegment"]
 
 // The set's name is optional, and needs quotes only if it has spaces.
-fn read_opening(line: Line) {
+fn read_opening(line: Line) -> Harmonics? {
   if line.starts_with("ecp") { fail line.core_potential() }
   if not line.starts_with("basis") { fail line.unexpected("BASIS") }
   rest = line.words[1..].join(" ").lower_ascii()
   (_, after_name) = rest.cut_last('"')
+  var harmonics: Harmonics? = none
   for index, option in (after_name else rest).words().list() {
     is_name = index == 0 and after_name is none and option != "rel"
-    if not is_name and not harmless_options.has(option) {
+    if Harmonics.from_name(option) is some(kind) {
+      harmonics = kind
+    } else if not is_name and not harmless_options.has(option) {
       fail line.refusal("the option \"{option}\" isn't supported")
     }
   }
+
+  harmonics
 }
 
 // The first row decides how many columns the block has.
@@ -56,8 +61,10 @@ fn read_block(header: Line, kind: Str, rows: [Line]) -> List<Function> {
   reading.functions_of(header, reading.read_block(header, columns, rows))
 }
 
-pub fn write(sections: [Section]) -> Text {
-  var text = "BASIS \"ao basis\" PRINT\n"
+pub fn write(sections: [Section], harmonics: Harmonics?) -> Text {
+  var text = "BASIS \"ao basis\" "
+  if harmonics is some(kind) { text.add("{kind.name.upper_ascii()} ") }
+  text.add("PRINT\n")
   for section in sections {
     for block in section.blocks {
       text.add("{section.element.symbol.pad_end(4)} {writing.block_kind(block, letters)}\n")

@@ -1,5 +1,5 @@
 // What the dialects' readers have in common: lines of words, and the rows of a block.
-import ../basis { BasisSet, Entry, Exponent, Function, Orbital }
+import ../basis { BasisSet, Entry, Exponent, Function, Harmonics, Orbital }
 import ../blocks { Block, Row }
 import ../elements { Element }
 import ../number { Number }
@@ -60,6 +60,15 @@ pub fn Lines.skip(edit self, word: Str) -> Bool {
   is_there = @peek() is some(line) and line.is_only(word)
   if is_there { @position += 1 }
   is_there
+}
+
+// Reads the next line only if it says just "spherical" or "cartesian".
+pub fn Lines.harmonics(edit self) -> Harmonics? {
+  for kind in Harmonics.all {
+    if @skip(kind.name) { return kind }
+  }
+
+  none
 }
 
 pub fn Lines.require_word(edit self, word: Str) {
