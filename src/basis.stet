@@ -17,6 +17,10 @@ Primitive is Ordered
 pub type Function { pub readonly orbital: Orbital, pub readonly primitives: List<Primitive> }
 
 pub fn Function.new(orbital: Orbital, terms: [Primitive]) -> Function {
+  // Every term with a nonzero weight is kept as it is.
+  claim result.orbital == orbital
+  claim is_permutation(result.primitives, terms.filter(term => not term.weight.is_zero()))
+
   primitives = terms.filter(term => not term.weight.is_zero()).sorted().reversed()
   Function { orbital, primitives }
 }

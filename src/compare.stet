@@ -11,12 +11,31 @@ pub type Difference =
 
 // The order of elements and of functions doesn't matter, but how often a function occurs does.
 pub fn differences(first: BasisSet, second: BasisSet) -> List<Difference> {
+  claim result.is_empty() == every element: Element { agree_on(element, first, second) }
+
   var found = List<Difference>()
-  for element in Element.all { found.append(differences_in(element, first, second)) }
+  for at, element in Element.all {
+    invariant found.is_empty()
+      == every done: Element { Int(done) >= at or agree_on(done, first, second) }
+
+    found.append(differences_in(element, first, second))
+  }
+
   found
 }
 
+// Neither set has the element, or both have the same functions for it, and they don't contradict
+// each other about being spherical or cartesian.
+pub spec fn agree_on(element: Element, first: BasisSet, second: BasisSet) -> Bool {
+  a = first.get(element) else return not second.has(element)
+  b = second.get(element) else return false
+  is_permutation(a.functions, b.functions)
+    and (a.harmonics is none or b.harmonics is none or a.harmonics == b.harmonics)
+}
+
 fn differences_in(element: Element, first: BasisSet, second: BasisSet) -> List<Difference> {
+  claim result.is_empty() == agree_on(element, first, second)
+
   a = first.get(element) else {
     return if second.has(element) { [:element_only_in(:second, element)] } else { [] }
   }
@@ -40,6 +59,10 @@ fn differences_in(element: Element, first: BasisSet, second: BasisSet) -> List<D
 
 // Returns the functions that are left when each of `others` has canceled one that's equal to it.
 fn unmatched(functions: [Function], others: [Function]) -> List<Function> {
+  claim every function: Function {
+    result.count_of(function) == max(functions.count_of(function) - others.count_of(function), 0)
+  }
+
   var left = functions.list()
   for other in others {
     if left.find(other) is some(at) { left.remove(at) }

@@ -12,6 +12,32 @@ pub type MixError = missing(Request) | named_twice(Element)
 pub fn assemble(requests: [Request], sources: [BasisSet], fallback: BasisSet?) -> BasisSet {
   require every request in requests { request.source < sources.size }
 
+  // It succeeds exactly when no element is asked for twice, and each is where it may be taken from.
+  claim succeeds
+    == (names_each_once(requests) and every request in requests {
+      sources[request.source].has(request.element)
+        or fallback is some(spare) and spare.has(request.element)
+    })
+
+  // Each element is its own source's entry, or else the fallback's, and there are no others.
+  claim if succeeds {
+    every request in requests {
+      if sources[request.source].has(request.element) {
+        result.get(request.element) == sources[request.source].get(request.element)
+      } else {
+        fallback is some(spare) and result.get(request.element) == spare.get(request.element)
+      }
+    }
+  }
+
+  claim if succeeds { result.keys() == requests.map(request => request.element) }
+
+  // With no fallback, nothing is filled in, whatever the other sources have.
+  claim if fallback is none
+      and requests.any(request => not sources[request.source].has(request.element)) {
+    fails
+  }
+
   var mixed = BasisSet()
   for request in requests {
     element = request.element
@@ -26,4 +52,10 @@ pub fn assemble(requests: [Request], sources: [BasisSet], fallback: BasisSet?) -
   }
 
   mixed
+}
+
+spec fn names_each_once(requests: [Request]) -> Bool {
+  every later in 0..requests.size {
+    every earlier in 0..later { requests[earlier].element != requests[later].element }
+  }
 }

@@ -101,6 +101,13 @@ fn parse_range(word: Str) -> Range? {
 }
 
 fn read_contraction(card: Line, exponent_count: Size) -> (Range, List<Number>) {
+  // A range has one weight for each of its exponents, and all of those exist.
+  claim if succeeds {
+    result.1.size == result.0.last - result.0.first + 1 and result.1.size == card.words.size - 2
+  }
+
+  claim if succeeds { result.0.last <= exponent_count }
+
   word = card.words.get(1) else fail card.unexpected("a range, as in \"c, 1.3\"")
   range = parse_range(word) else fail card.unexpected("a range, as in \"c, 1.3\"")
   if range.last > exponent_count {

@@ -30,6 +30,7 @@ fn Line.is_row(self) -> Bool {
 
 // The lines of a file, and how many of them have been read.
 pub type Lines { all: List<Line>, position: Size = 0, last_number: Int }
+  claim @position <= @all.size
 
 pub fn Lines.new(text: Str, comment: AsciiSet) -> Lines {
   raw_lines = text.lines()
@@ -96,6 +97,11 @@ pub fn Lines.rows(edit self) -> List<Line> {
 
 // Reads the rows under a header that declares how many there are.
 pub fn Lines.counted_rows(edit self, header: Line, count: Str) -> List<Line> {
+  // It returns just as many rows as were declared, and leaves none behind.
+  claim if succeeds { count.to_u64() is some(number) and result.size == number }
+  claim if succeeds { result == @all[old @position..@position] }
+  claim if succeeds and @position < @all.size { not @all[@position].is_row() }
+
   declared = count.to_u64() else fail header.refusal("\"{count}\" isn't a count of rows")
   rows = @rows()
   if rows.size != declared {
