@@ -15,14 +15,29 @@ Primitive is Ordered
 // A weighted sum of Gaussians. Its terms are kept in one order, largest exponent first, and none
 // has a zero weight. So `==` says whether two functions are the same, however they were written.
 pub type Function { pub readonly orbital: Orbital, pub readonly primitives: List<Primitive> }
+  claim every term in @primitives { not term.weight.is_zero() }
+  claim @primitives.sorted((a, b) => a > b)
 
 pub fn Function.new(orbital: Orbital, terms: [Primitive]) -> Function {
   // Every term with a nonzero weight is kept as it is.
   claim result.orbital == orbital
-  claim is_permutation(result.primitives, terms.filter(term => not term.weight.is_zero()))
+  claim is_permutation(result.primitives, nonzero(terms))
 
   primitives = terms.filter(term => not term.weight.is_zero()).sorted().reversed()
   Function { orbital, primitives }
+}
+
+pub spec fn nonzero(terms: [Primitive]) -> [Primitive] {
+  terms.filter(term => not term.weight.is_zero())
+}
+
+// Two functions are equal exactly when they have the same type and the same terms, in any order.
+pub proof fn equal_by_terms(a: Function, b: Function) {
+  claim (a == b) == (a.orbital == b.orbital and is_permutation(a.primitives, b.primitives))
+
+  if is_permutation(a.primitives, b.primitives) {
+    permutation_sorted(a.primitives, b.primitives, (x, y) => x > y)
+  }
 }
 
 pub fn Function.exponents(self) -> List<Exponent> { @primitives.map(term => term.exponent) }
