@@ -64,6 +64,8 @@ pub data MixedHarmonics {}
 
 // The text is read back before it's returned, so a bug in a writer can't spoil anyone's results.
 pub fn write(set: BasisSet, style: Style) -> Text {
+  claim if succeeds { defines(result, set) }
+
   stated = basis.harmonics_in(set)
   if stated.size > 1 and style.dialect.records_harmonics() { fail MixedHarmonics {} }
   sections = set.map((element, entry) => {

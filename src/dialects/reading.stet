@@ -136,18 +136,20 @@ pub fn Line.read_orbital(self, word: Str, letters: Str) -> Orbital {
 
 // Reads rows that each have an exponent, and a weight for each column.
 pub fn read_block(header: Line, columns: [Orbital], lines: [Line]) -> Block {
-  if lines.is_empty() { fail header.refusal("the block has no rows") }
-  var rows = List<Row>()
-  for line in lines {
-    if line.words.size != columns.size + 1 {
-      fail line.unexpected("an exponent and {columns.size.with_noun("weight", "weights")}")
-    }
+  claim if succeeds { result.columns == columns and result.rows.size == lines.size }
 
-    exponent = line.read_exponent(line.words[0])
-    rows.push(Row { exponent, weights: line.words[1..].map(word => line.read_number(word)) })
+  if lines.is_empty() { fail header.refusal("the block has no rows") }
+  Block { columns, rows: lines.map(line => line.read_row(columns.size)) }
+}
+
+fn Line.read_row(self, width: Size) -> Row {
+  claim if succeeds { result.weights.size == width and @words.size == width + 1 }
+
+  if @words.size != width + 1 {
+    fail @unexpected("an exponent and {width.with_noun("weight", "weights")}")
   }
 
-  Block { columns, rows }
+  Row { exponent: @read_exponent(@words[0]), weights: @words[1..].map(word => @read_number(word)) }
 }
 
 pub fn functions_of(header: Line, block: Block) -> List<Function> {
