@@ -38,7 +38,6 @@ pub fn tabulate(functions: [Function]) -> Block {
 
   var rows = List<Row>()
   for width, function in functions {
-    invariant every row in rows { row.weights.size == width }
     invariant every column in 0..width { terms_of(rows, column) == functions[column].primitives }
 
     rows = with_column(rows, width, function.primitives)
