@@ -26,21 +26,30 @@
    from another set unless I asked for that.
 5. Two files are called the same exactly when they define the same functions, however they are laid
    out.
-6. A run that fails leaves no half-written output file, and no run overwrites its own input.
+6. A run that fails leaves no half-written output file, and no run overwrites a file that I
+   named as an input.
 
 ## Other rules
-- A Gaussian scale factor is multiplied into its exponents exactly, as its square, and 1.00 is written.
+- A Gaussian scale factor is multiplied into its exponents exactly, as its square, and 1.00 is
+  written.
 - An exponent or a scale factor has to be positive, and a function needs a nonzero weight.
 - A number may have any number of digits. Its power of ten has to be within about two billion.
 - An exponent that one function lists twice keeps both weights. They aren't added together.
 - Numbers are written in one form, without trailing zeros, so `0.1300D+02` becomes `13.0`.
-- Blocks are written in order of orbital type, with the largest exponent first. Elements keep their order.
+- Blocks are written in order of orbital type, with the largest exponent first. Elements keep their
+  order.
 - Comments aren't copied to the output.
-- A file holds one set. A second NWChem BASIS section is refused, and so is a reference to a library.
-- A GAMESS file is a $DATA group of element names and blocks, as libraries export it, with no title or coordinates. Its rows have to be numbered in order.
-- An element with two sections in a Gaussian, GAMESS or Turbomole file is refused. In the other dialects each block names its element, and they add up.
+- A file holds one set. A second NWChem BASIS section is refused, and so is a reference to a
+  library.
+- A GAMESS file is a $DATA group of element names and blocks, as libraries export it, with no title
+  or coordinates. Its rows have to be numbered in order.
+- An element with two sections in a Gaussian, GAMESS or Turbomole file is refused. In the other
+  dialects each block names its element, and they add up.
 - A set's name isn't read from the input. Turbomole output says `custom` unless `--name` is given.
-- In a Molpro file, an exponent that's in no `c` card's range is a function by itself, with weight 1.
-- An element that two `--take` options name is refused. Each element taken from `--fallback` is reported on standard error.
+- In a Molpro file, an exponent that's in no `c` card's range is a function by itself, with weight
+  1.
+- An element that two `--take` options name is refused. Each element taken from `--fallback` is
+  reported on standard error.
 - An element that `--elements` lists has to be in each input, even for `compare`.
-- The word spherical or cartesian is dropped from a set that has only s and p functions, where it changes nothing.
+- The word spherical or cartesian is dropped from a set that has only s and p functions, where it
+  changes nothing.
