@@ -86,13 +86,22 @@ fn Output.style(self) -> Style {
   Style { dialect: @to, layout, name: @name }
 }
 
-fn Output.write(self, take given: BasisSet, inputs: [cli.FileOrDash]) {
+fn Output.refuse_overwriting(self, inputs: [cli.FileOrDash]) {
   for input in inputs {
     if @out is some(out) and input.path() is some(path) and io.is_same_file(out.path(), path) {
       fail Trouble { message: "the output would overwrite the input {input.text()}" }
     }
   }
+}
 
+// A second read would find it empty, and blame the file.
+fn refuse_stdin_twice(inputs: [cli.FileOrDash]) {
+  if inputs.count(input => input.file() is none) > 1 {
+    fail Trouble { message: "only one input can be standard input" }
+  }
+}
+
+fn Output.write(self, take given: BasisSet) {
   set = basis.with_harmonics(given, @harmonics)
   text = dialect.write(set, @style()) catch MixedHarmonics(_) {
     fail Trouble {
@@ -109,8 +118,16 @@ fn Output.write(self, take given: BasisSet, inputs: [cli.FileOrDash]) {
   }
 }
 
+fn convert_file(file: cli.FileOrDash, selection: Selection, output: Output) {
+  output.refuse_overwriting([file])
+  output.write(selection.read(file))
+}
+
 fn mix_files(options: Mix, output: Output) {
   files = options.parts.map(part => part.1)
+  inputs = if options.fallback is some(spare) { files + [spare] } else { files }
+  refuse_stdin_twice(inputs)
+  output.refuse_overwriting(inputs)
   sources = files.map(file => read_set(file))
   fallback = options.fallback.map(file => read_set(file))
   var requests = List<Request>()
@@ -122,7 +139,7 @@ fn mix_files(options: Mix, output: Output) {
     fail Trouble { message: explain(problem, files, options.fallback) }
   }
 
-  output.write(set, if options.fallback is some(spare) { files + [spare] } else { files })
+  output.write(set)
   for request in requests {
     if not sources[request.source].has(request.element) {
       note("{lacks(request, files)}, so it was taken from the fallback")
@@ -146,6 +163,7 @@ fn lacks(request: Request, files: [cli.FileOrDash]) -> Text {
 fn note(message: Str) { Log.line("basis: note: {system.unquoted_line(message)}") }
 
 fn compare_files(first: cli.FileOrDash, second: cli.FileOrDash, selection: Selection) -> u8 {
+  refuse_stdin_twice([first, second])
   found = compare.differences(selection.read(first), selection.read(second))
   if found.is_empty() {
     Console.print("same")
@@ -162,7 +180,7 @@ fn compare_files(first: cli.FileOrDash, second: cli.FileOrDash, selection: Selec
 
 fn run(command: Command) -> u8 {
   match command {
-    :convert(file, selection, output) => output.write(selection.read(file), [file])
+    :convert(file, selection, output) => convert_file(file, selection, output)
     :mix(options, output) => mix_files(options, output)
     :compare(first, second, selection) => return compare_files(first, second, selection)
   }

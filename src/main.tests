@@ -242,3 +242,10 @@ test "compare tells spherical from cartesian, only for d functions and above" wi
       == "same\n"
   })
 }
+
+test "standard input can't be two of the inputs" with scenarios {
+  command = each("compare - -", "mix -t C=- --fallback - --to nwchem")
+  with_tool(() => {
+    expect run_command(command, input: pair) == refused("only one input can be standard input")
+  })
+}
