@@ -65,3 +65,7 @@ test "a file that's cut short inside a section is refused" {
     }
   }
 }
+
+test "a refusal quotes only the start of a long line" {
+  expect refusal_from(() => read("é".repeat(1000))).ends_with("found \"{"é".repeat(80)}...\"")
+}

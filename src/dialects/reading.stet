@@ -13,7 +13,10 @@ pub data Line { number: Int, words: List<Str> } where words.size > 0
 pub fn Line.refusal(self, message: Str) -> Refusal { Refusal { line_number: @number, message } }
 
 pub fn Line.unexpected(self, wanted: Str) -> Refusal {
-  @refusal("expected {wanted}, but found \"{@words.join(" ")}\"")
+  // A file of the wrong kind may be one enormous line.
+  whole = @words.join(" ")
+  shown = if whole.char_count() > 80 { "{whole.first_chars(80)}..." } else { whole }
+  @refusal("expected {wanted}, but found \"{shown}\"")
 }
 
 // Returns true if the line has just this word, in any case.
