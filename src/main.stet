@@ -125,7 +125,8 @@ fn convert_file(file: cli.FileOrDash, selection: Selection, output: Output) {
 
 fn mix_files(options: Mix, output: Output) {
   files = options.parts.map(part => part.1)
-  inputs = if options.fallback is some(spare) { files + [spare] } else { files }
+  var inputs = copy files
+  if options.fallback is some(spare) { inputs.push(spare) }
   refuse_stdin_twice(inputs)
   output.refuse_overwriting(inputs)
   sources = files.map(file => read_set(file))
