@@ -189,14 +189,32 @@ fn run(command: Command) -> u8 {
   0
 }
 
-fn main() -> u8 {
-  command = cli.read<Command>("basis", reject_repeats: true) catch e { return cli.report(e) }
+fn run_command_line() -> u8 {
+  // If `read` printed the help, it would end the program before `main` had checked the output.
+  command = cli.read<Command>("basis", reject_repeats: true, prints_help: false) catch e {
+    return cli.report(e)
+  }
+
   run(command) catch e {
     message = match e {
       Trouble(problem) => problem.message
       io.Error(problem) => problem.unquoted()
     }
 
-    io.report(trouble, "basis: {system.unquoted_line(message)}")
+    report(message)
   }
+}
+
+fn report(message: Str) -> u8 { io.report(trouble, "basis: {system.unquoted_line(message)}") }
+
+fn main() -> u8 {
+  // Neither success nor a verdict is reported unless all that was printed got through.
+  claim result == trouble or last Stdout.flush returned :done
+
+  code = run_command_line()
+  if code != trouble and Stdout.flush() is :failed(reason) {
+    return report(io.Error { path: "standard output", reason }.unquoted())
+  }
+
+  code
 }

@@ -32,3 +32,13 @@ diff "$examples/6-31g.gbs" pople
 
 expect_exit 0 "$PROGRAM" --help
 expect_text out usage
+
+# Output that's lost is trouble, whatever the command would have answered.
+if [ -w /dev/full ]; then
+  cp "$examples/cc-pvdz.nw" dunning
+  for command in 'compare pople pople' 'compare pople dunning' 'convert pople --to nwchem' \
+      'mix -t H=pople --to nwchem' '--help'; do
+    expect_exit 2 sh -c "\"\$PROGRAM\" $command > /dev/full"
+    echo 'basis: standard output: the disk is full' | diff - err
+  done
+fi
