@@ -52,12 +52,25 @@ pub data Entry { functions: List<Function>, harmonics: Harmonics? = none }
 pub type BasisSet = Map<Element, Entry>
 
 pub fn with_harmonics(take set: BasisSet, stated: Harmonics?) -> BasisSet {
+  // No element or function changes, and the word goes to just those with a d function or higher.
+  claim result.keys() == (old set).keys()
+  claim every element, was in old set {
+    result.get(element) is some(entry)
+      and entry.functions == was.functions
+      and entry.harmonics
+        == if stated is not none and has_d_or_higher(was) { stated } else { was.harmonics }
+  }
+
   if stated is none { return set }
   for _, edit entry in set {
     if entry.functions.any(function => function.orbital is not :s | :p) { entry.harmonics = stated }
   }
 
   set
+}
+
+spec fn has_d_or_higher(entry: Entry) -> Bool {
+  any function in entry.functions { Int(function.orbital) >= 2 }
 }
 
 // A set that was mixed from several files may have both kinds.

@@ -9,6 +9,7 @@ import ./dialects/reading { Line, Lines, Refusal }
 import ./dialects/turbomole { SetName }
 import ./dialects/writing { Section }
 import ./layout { Layout }
+import ./elements { Element }
 
 pub type Dialect = gaussian | nwchem | gamess | turbomole | molpro
 
@@ -64,7 +65,7 @@ pub data MixedHarmonics {}
 
 // The text is read back before it's returned, so a bug in a writer can't spoil anyone's results.
 pub fn write(set: BasisSet, style: Style) -> Text {
-  claim if succeeds { defines(result, set) }
+  claim if succeeds { defines(result, set, style.dialect) }
 
   stated = basis.harmonics_in(set)
   if stated.size > 1 and style.dialect.records_harmonics() { fail MixedHarmonics {} }
@@ -80,14 +81,38 @@ pub fn write(set: BasisSet, style: Style) -> Text {
     :molpro => molpro.write(sections, stated.first())
   }
 
-  if not defines(text, set) {
+  if not defines(text, set, style.dialect) {
     panic("the output doesn't define the functions that were read")
   }
 
   text
 }
 
-fn defines(text: Str, set: BasisSet) -> Bool {
+fn defines(text: Str, set: BasisSet, dialect: Dialect) -> Bool {
+  claim if result {
+    read(text) returns written
+      and every element: Element { compare.agree_on(element, written, set) }
+  }
+
+  // Where the dialect can say spherical or cartesian, no element loses that word.
+  claim if result and dialect.records_harmonics() {
+    read(text) returns written and every element, entry in set {
+      entry.harmonics is none or written.get(element)?.harmonics == entry.harmonics
+    }
+  }
+
   written = read(text) catch Refusal(_) { return false }
-  compare.differences(written, set).is_empty()
+  compare.differences(written, set).is_empty() and keeps_harmonics(written, set, dialect)
+}
+
+// To `compare`, a set that doesn't say spherical or cartesian is the same as either kind. But an
+// output mustn't lose that word, or make one up, since its program would use other functions.
+fn keeps_harmonics(written: BasisSet, set: BasisSet, dialect: Dialect) -> Bool {
+  if not dialect.records_harmonics() or basis.harmonics_in(set).is_empty() {
+    return basis.harmonics_in(written).is_empty()
+  }
+
+  set.all((element, entry) => {
+    entry.harmonics is none or written.get(element)?.harmonics == entry.harmonics
+  })
 }

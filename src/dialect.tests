@@ -1,4 +1,4 @@
-import ./basis { Entry }
+import ./basis { Entry, Harmonics }
 import ./elements { Element }
 import ./samples { SampleFunction, refusal_from, set_of, small_set }
 
@@ -41,10 +41,30 @@ test "every element can be written and read in every dialect" {
 
 test "the check on the output notices a changed digit, a lost element and a broken file" {
   set = set_of([(:hydrogen, ["s 2:0.5"])])
-  expect defines("H 0\nS 1 1.00\n2 0.5\n****", set)
-  expect not defines("H 0\nS 1 1.00\n2 0.51\n****", set)
-  expect not defines("He 0\nS 1 1.00\n2 0.5\n****", set)
-  expect not defines("H 0\nS 1 1.00\n2 0.5\n", set)
+  expect defines("H 0\nS 1 1.00\n2 0.5\n****", set, :gaussian)
+  expect not defines("H 0\nS 1 1.00\n2 0.51\n****", set, :gaussian)
+  expect not defines("He 0\nS 1 1.00\n2 0.5\n****", set, :gaussian)
+  expect not defines("H 0\nS 1 1.00\n2 0.5\n", set, :gaussian)
+}
+
+test "the check on the output notices that spherical or cartesian was lost, changed or made up" {
+  (dialect, template) = each(
+    (Dialect.nwchem, "basis KIND\nO D\n1 1\nH S\n1 1\nend"),
+    (Dialect.molpro, "KIND\nbasis=\{d,O,1;s,H,1}"),
+  )
+  stated: Harmonics? = each(none, Harmonics.spherical, Harmonics.cartesian)
+  set = basis.with_harmonics(set_of([(:oxygen, ["d 1:1"]), (:hydrogen, ["s 1:1"])]), stated)
+  word = each("", "spherical", "cartesian")
+  expect defines(template.replace("KIND", word), set, dialect)
+    == (Harmonics.from_name(word) == stated)
+}
+
+test "spherical or cartesian survives just where the dialect can say it" {
+  set = basis.with_harmonics(small_set(), each(Harmonics.all))
+  for style in every_style() {
+    expected = if style.dialect is :nwchem | :molpro { set } else { small_set() }
+    expect read(write(set, style)) == expected
+  }
 }
 
 test "a file that isn't a basis set is refused" {
