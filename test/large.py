@@ -1,20 +1,26 @@
 #!/usr/bin/env python3
-"""Sends a set that's larger than any published one through every dialect and command.
+"""Sends a set that's larger than any published one through every dialect, layout and command.
 
-The result is read here with Python's decimals, so a mistake that the program makes in both its
-reader and its writer can't cancel out.
+Each result is read by dialects.py, with Python's decimals, so a mistake that the program makes in
+both a reader and its writer can't cancel out.
 """
+import gc
 import os
 import random
 import subprocess
 from collections import Counter
-from decimal import Decimal
 
-SYMBOLS = """H He Li Be B C N O F Ne Na Mg Al Si P S Cl Ar K Ca Sc Ti V Cr Mn Fe Co Ni Cu Zn Ga Ge As
-Se Br Kr Rb Sr Y Zr Nb Mo Tc Ru Rh Pd Ag Cd In Sn Sb Te I Xe Cs Ba La Ce Pr Nd Pm Sm Eu Gd Tb Dy Ho
-Er Tm Yb Lu Hf Ta W Re Os Ir Pt Au Hg Tl Pb Bi Po At Rn Fr Ra Ac Th Pa U Np Pu Am Cm Bk Cf Es Fm Md
-No Lr Rf Db Sg Bh Hs Mt Ds Rg Cn Nh Fl Mc Lv Ts Og""".split()
+from dialects import SYMBOLS, blocks_in
+
+LAYOUTS = {
+    "gaussian": ["separate", "sp"],
+    "molpro": ["separate", "general"],
+    "gamess": ["separate", "sp"],
+    "turbomole": ["separate"],
+    "nwchem": ["separate", "sp", "general"],
+}
 rng = random.Random(1)
+gc.disable()  # Nothing here has a cycle, and looking for one is slow.
 
 
 def run(*arguments, code=0):
@@ -38,39 +44,62 @@ def random_block(symbol, kind, rows, columns):
     return "\n".join(lines) + "\n"
 
 
-def functions_in(path):
-    """Reads an NWChem file, and counts each (element, orbital type, terms)."""
-    blocks = []
-    for words in [line.split() for line in open(path)][1:-1]:
-        if words[0].isalpha():
-            blocks.append((*words, []))
-        else:
-            blocks[-1][2].append([Decimal(word) for word in words])
+def functions_in(blocks):
+    """Counts each (element, orbital type, terms)."""
     found = Counter()
-    for symbol, kind, rows in blocks:
-        for column in range(1, len(rows[0])):
+    for symbol, orbitals, rows in blocks:
+        for column, orbital in enumerate(orbitals, start=1):
             terms = sorted((row[0], row[column]) for row in rows if row[column] != 0)
-            found[symbol, kind[column - 1] if kind == "SP" else kind, tuple(terms)] += 1
+            found[symbol, orbital, tuple(terms)] += 1
     return found
 
 
+def check_layout(blocks, layout):
+    if layout == "general":
+        assert [(symbol, set(orbitals)) for symbol, orbitals, _ in blocks] == [
+            (symbol, {orbital}) for symbol in SYMBOLS for orbital in range(8)
+        ]
+        return
+    lone = {(symbol, orbitals[0], tuple(row[0] for row in rows))
+            for symbol, orbitals, rows in blocks if len(orbitals) == 1}
+    combined = [orbitals for _, orbitals, _ in blocks if len(orbitals) > 1]
+    if layout == "separate":
+        assert not combined
+    else:
+        assert combined and all(orbitals == [0, 1] for orbitals in combined)
+        assert not any(orbital == 0 and (symbol, 1, exponents) in lone
+                       for symbol, orbital, exponents in lone)
+
+
 with open("original", "w") as file:
-    file.write("BASIS\n")
+    file.write('BASIS "ao basis" SPHERICAL PRINT\n')
     for symbol in SYMBOLS:
         file.write(random_block(symbol, "SP", rows=6, columns=2))
         for kind in "SPDFGHIK":
             file.write(random_block(symbol, kind, rows=30, columns=10))
     file.write("END\n")
 
+expected = functions_in(blocks_in("original", "nwchem"))
+
+
+def check_output(path, dialect, layout):
+    blocks = blocks_in(path, dialect)
+    assert functions_in(blocks) == expected, path
+    check_layout(blocks, layout)
+
+
+# Each output is the next input, so every reader is tried on a file that's known to be right.
 previous = "original"
-for dialect in ["gaussian", "molpro", "gamess", "turbomole", "nwchem"]:
-    run("convert", previous, "--to", dialect, "-o", dialect)
-    previous = dialect
+for dialect, layouts in LAYOUTS.items():
+    for layout in layouts:
+        output = dialect if layout == layouts[-1] else f"{dialect}-{layout}"
+        run("convert", previous, "--to", dialect, "--layout", layout, "--harmonics", "spherical",
+            "-o", output)
+        check_output(output, dialect, layout)
+        previous = output
 run("mix", "-t", "H-Ne=gamess", "-t", "Na-Xe=molpro", "-t", "Cs-Og=nwchem", "--to", "nwchem",
     "--layout", "sp", "-o", "mixed")
-expected = functions_in("original")
-assert functions_in("nwchem") == expected
-assert functions_in("mixed") == expected
+check_output("mixed", "nwchem", "sp")
 assert run("compare", "original", "turbomole") == "same\n"
 
 # One more digit, on the last weight of the last element, has to be noticed.
