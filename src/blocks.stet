@@ -16,6 +16,10 @@ pub spec fn Block.holds(self, column: Int, function: Function) -> Bool {
     and is_permutation(terms_of(@rows, column), function.primitives)
 }
 
+pub spec fn Block.exponents(self) -> [Exponent] { exponents_of(@rows) }
+
+spec fn exponents_of(rows: [Row]) -> [Exponent] { rows.map(row => row.exponent) }
+
 spec fn terms_of(rows: [Row], column: Int) -> [Primitive] {
   basis.nonzero(rows.map(row => Primitive { exponent: row.exponent, weight: row.weights[column] }))
 }
@@ -36,14 +40,30 @@ pub fn tabulate(functions: [Function]) -> Block {
   claim result.columns.size == functions.size
   claim every column, function in functions { result.holds(column, function) }
 
+  // Functions that have the same exponents share all of their rows.
+  claim if functions.size > 0 and have_same_exponents(functions) {
+    result.exponents() == functions[0].exponents()
+  }
+
   var rows = List<Row>()
   for width, function in functions {
     invariant every column in 0..width { terms_of(rows, column) == functions[column].primitives }
+    invariant if width == 0 {
+      rows.is_empty()
+    } else if have_same_exponents(functions) {
+      exponents_of(rows) == functions[0].exponents()
+    } else {
+      true
+    }
 
     rows = with_column(rows, width, function.primitives)
   }
 
   Block { columns: functions.map(function => function.orbital), rows }
+}
+
+spec fn have_same_exponents(functions: [Function]) -> Bool {
+  every function in functions { function.exponents() == functions[0].exponents() }
 }
 
 // Merges the terms into rows that have `width` columns so far. Both have their largest exponent
@@ -53,13 +73,18 @@ fn with_column(take rows: List<Row>, width: Size, terms: [Primitive]) -> List<Ro
   claim every row in result { row.weights.size == width + 1 }
   claim every column in 0..width { terms_of(result, column) == terms_of(old rows, column) }
   claim terms_of(result, width) == basis.nonzero(terms)
+  spec exponents = terms.map(term => term.exponent)
+  spec is_aligned = (old rows).is_empty() or exponents_of(old rows) == exponents
+  claim if is_aligned { exponents_of(result) == exponents }
 
   var merged = List<Row>(), next = 0
   for at, row in take rows {
     invariant is_merge(merged, (old rows)[..at], width, terms[..next])
+    invariant if is_aligned { next == at and exponents_of(merged) == exponents[..next] }
 
     while next < terms.size and terms[next].exponent > row.exponent {
       invariant is_merge(merged, (old rows)[..at], width, terms[..next])
+      invariant if is_aligned { next == at and exponents_of(merged) == exponents[..next] }
 
       merged.push(new_row(terms[next], width))
       next += 1
@@ -77,6 +102,7 @@ fn with_column(take rows: List<Row>, width: Size, terms: [Primitive]) -> List<Ro
 
   for at in next..terms.size {
     invariant is_merge(merged, old rows, width, terms[..at])
+    invariant if is_aligned { exponents_of(merged) == exponents[..at] }
 
     merged.push(new_row(terms[at], width))
   }
