@@ -1,5 +1,6 @@
 // Exact decimal numbers of any length. Nothing in this program is ever a float.
 import big { Nat }
+import ./value { Value }
 
 const digit = ascii_set("0123456789")
 const exponent_marker = ascii_set("EeDd")  // Fortran writes a D for double precision.
@@ -10,13 +11,48 @@ pub type Number {
   power: i32,    // The power of ten that the first digit stands for.
   digits: Text,  // It neither starts nor ends with a 0, so it's empty for zero.
 }
+  claim value.is_trimmed(@digits)
+  claim if @digits.is_empty() { not @is_negative and @power == 0 }
+
+pub spec fn Number.value(self) -> Value {
+  value.from_digits(@is_negative, @digits, @power - @digits.size + 1)
+}
+
+// Two numbers are `==` exactly when their values are equal.
+pub proof fn equal_by_value(a: Number, b: Number) {
+  claim (a == b) == a.value().equals(b.value())
+
+  if not a.is_zero() { value.trimmed_digits(a.digits) }
+  if not b.is_zero() { value.trimmed_digits(b.digits) }
+  if a.value().equals(b.value()) and not a.is_zero() and not b.is_zero() {
+    shift = b.value().scale - a.value().scale
+    prove a.is_negative == b.is_negative
+    if shift >= 0 {
+      value.trimmed_is_unique(a.digits, b.digits, shift)
+    } else {
+      value.trimmed_is_unique(b.digits, a.digits, -shift)
+    }
+  }
+}
+
+pub proof fn sign_by_value(number: Number) {
+  claim number.is_zero() == (number.value().units == 0)
+  claim number.is_positive() == (number.value().units > 0)
+
+  if not number.is_zero() { value.trimmed_digits(number.digits) }
+}
 
 // The fields are compared in order, which sorts positive numbers by value. Other numbers get an
 // arbitrary but fixed order.
 Number is Ordered
 
 pub fn Number.zero() -> Number { Number { is_negative: false, power: 0, digits: "" } }
-pub fn Number.one() -> Number { Number { is_negative: false, power: 0, digits: "1" } }
+
+pub fn Number.one() -> Number {
+  claim result.value() == Value { units: 1, scale: 0 }
+
+  Number { is_negative: false, power: 0, digits: "1" }
+}
 
 pub fn Number.is_zero(self) -> Bool { @digits.is_empty() }
 pub fn Number.is_positive(self) -> Bool { not @is_zero() and not @is_negative }
@@ -36,6 +72,8 @@ pub fn Number.parse(word: Str) -> Number? {
 
 // Returns the integer that `digits` spells, times ten to the power `scale`.
 fn from_integer(is_negative: Bool, digits: Str, scale: Int) -> Number? {
+  proved require value.are_digits(digits)
+
   significant = digits.trim_start_chars("0")
   if significant.is_empty() { return Number.zero() }
   power = try i32.of(try scale.checked_add(significant.size - 1))
