@@ -60,21 +60,48 @@ pub fn Number.is_positive(self) -> Bool { not @is_zero() and not @is_negative }
 // Reads a number such as 12, -.5, 1.25E+03 or 0.3D-01. Returns none for anything else, or if its
 // power of ten is beyond two billion.
 pub fn Number.parse(word: Str) -> Number? {
+  // It gives exactly the value that's spelled, and so refuses a word that spells none.
+  claim if result is some(number) {
+    value.spelled(word) is some(exact) and number.value().equals(exact)
+  }
+
+  // It refuses no number whose digits all stand for powers of ten within two billion.
+  claim if value.spelled(word) is some(exact) and is_in_range(exact.scale, word.size) {
+    result is not none
+  }
+
   (mantissa, exponent) = word.cut_in(exponent_marker)
+  prove (exponent is none) == (word.bytes.find_where(c => c is 'E' | 'e' | 'D' | 'd') is none)
+  prove exponent is none or word.bytes.find_where(c => c is 'E' | 'e' | 'D' | 'd') == mantissa.size
   power = try (exponent else "0").to_int()
+  prove value.spelled(word) == value.signed(mantissa, power)
   unsigned = mantissa.strip_prefix("-") else mantissa.trim_prefix("+")
+  prove value.spelled(word) == value.unsigned(mantissa.starts_with("-"), unsigned, power)
   (whole, after_point) = unsigned.cut('.')
   fraction = after_point else ""
   digits = "{whole}{fraction}"
+  prove whole.size == (unsigned.bytes.find_where(c => c == '.') else unsigned.size)
+  prove value.are_digits(digits) == (digits.bytes.skip(0, digit) == digits.size)
   if digits.is_empty() or digits.bytes.skip(0, digit) < digits.size { return none }
   from_integer(mantissa.starts_with("-"), digits, try power.checked_sub(fraction.size))
+}
+
+pub spec fn is_in_range(scale: Int, digit_count: Int) -> Bool {
+  -2_000_000_000 <= scale and scale + digit_count <= 2_000_000_000
 }
 
 // Returns the integer that `digits` spells, times ten to the power `scale`.
 fn from_integer(is_negative: Bool, digits: Str, scale: Int) -> Number? {
   proved require value.are_digits(digits)
+  claim if result is some(number) {
+    number.value().equals(value.from_digits(is_negative, digits, scale))
+  }
+
+  claim if is_in_range(scale, digits.size) { result is not none }
 
   significant = digits.trim_start_chars("0")
+  proof value.leading_zeros(digits, digits.size - significant.size)
+  proof value.trailing_zeros(significant, significant.trim_end_chars("0").size)
   if significant.is_empty() { return Number.zero() }
   power = try i32.of(try scale.checked_add(significant.size - 1))
   Number { is_negative, power, digits: significant.trim_end_chars("0") }

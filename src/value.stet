@@ -21,3 +21,26 @@ pub spec fn from_digits(is_negative: Bool, digits: [u8], scale: Int) -> Value {
   magnitude = value_of_digits(digits, 10)
   Value { units: if is_negative { -magnitude } else { magnitude }, scale }
 }
+
+// The value that a word spells: a sign, digits with a point anywhere among them, and then a power
+// of ten after an E or a D. All but the digits are optional.
+pub spec fn spelled(word: [u8]) -> Value? {
+  marker = word.find_where(c => c is 'E' | 'e' | 'D' | 'd') else return signed(word, 0)
+  signed(word[..marker], try parsed_int(word[marker + 1..]))
+}
+
+pub spec fn signed(word: [u8], power: Int) -> Value? {
+  match word.first() {
+    some('-') => unsigned(true, word[1..], power)
+    some('+') => unsigned(false, word[1..], power)
+    else => unsigned(false, word, power)
+  }
+}
+
+pub spec fn unsigned(is_negative: Bool, word: [u8], power: Int) -> Value? {
+  point = word.find_where(c => c == '.') else word.size
+  fraction = word[min(point + 1, word.size)..]
+  digits = word[..point] + fraction
+  if digits.size == 0 or not are_digits(digits) { return none }
+  from_digits(is_negative, digits, power - fraction.size)
+}

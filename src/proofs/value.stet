@@ -27,3 +27,22 @@ pub proof fn trimmed_is_unique(a: [u8], b: [u8], shift: Int) {
   one_decimal(a)
   one_decimal(b)
 }
+
+pub proof fn leading_zeros(digits: [u8], count: Int) {
+  require 0 <= count <= digits.size, every at in 0..count { digits[at] == '0' }
+  decreases digits.size
+  claim value_of_digits(digits, 10) == value_of_digits(digits[count..], 10)
+
+  if digits.size > 0 {
+    leading_zeros(digits[..digits.size - 1], min(count, digits.size - 1))
+  }
+}
+
+pub proof fn trailing_zeros(digits: [u8], end: Int) {
+  require 0 <= end <= digits.size, every at in end..digits.size { digits[at] == '0' }
+  decreases digits.size
+  claim value_of_digits(digits, 10)
+    == value_of_digits(digits[..end], 10) * 10.power(digits.size - end)
+
+  if end < digits.size { trailing_zeros(digits[..digits.size - 1], end) }
+}
