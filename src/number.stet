@@ -125,17 +125,70 @@ Number is Shown {
   // Writes every digit, and always a decimal point, which Fortran programs need. Only very large
   // and very small numbers get an exponent.
   fn text(self) -> Text {
+    claim value.spelled(result) is some(exact) and @value().equals(exact)
+
     sign = if @is_negative { "-" } else { "" }
     power = Int(@power)
+    spec magnitude = value.from_digits(false, @digits, @value().scale)
     match power {
-      0..=9 => sign + with_point(@digits, power + 1)
-      -6..=-1 => sign + with_point("0".repeat(-power) + @digits, 1)
-      else => "{sign}{with_point(@digits, 1)}E{if power < 0 { "-" } else { "+" }}{power.abs().zero_pad(2)}"
+      0..=9 => {
+        body = with_point(@digits, power + 1)
+        proof value.spelled_by_parts(@is_negative, body, power + 1, magnitude, [], 0)
+        sign + body
+      }
+      -6..=-1 => {
+        padded = "0".repeat(-power) + @digits
+        prove every at in 0..-power { padded[at] == '0' }
+        proof value.leading_zeros(padded, -power)
+        body = with_point(padded, 1)
+        proof value.spelled_by_parts(@is_negative, body, 1, magnitude, [], 0)
+        sign + body
+      }
+      else => {
+        body = with_point(@digits, 1)
+        suffix = power_suffix(power)
+        proof value.spelled_by_parts(
+          @is_negative,
+          body,
+          1,
+          value.from_digits(false, @digits, 1 - @digits.size),
+          suffix,
+          power,
+        )
+        sign + body + suffix
+      }
     }
   }
 }
 
+// What's printed can't be read as any other number.
+pub proof fn reads_back(number: Number) {
+  claim if Number.parse(number.text()) is some(again) { again == number }
+
+  if Number.parse(number.text()) is some(again) and value.spelled(number.text()) is some(exact) {
+    value.equals_is_transitive(again.value(), exact, number.value())
+    equal_by_value(again, number)
+  }
+}
+
 fn with_point(digits: Str, whole_size: Int) -> Text {
+  proved require value.are_digits(digits) and whole_size > 0
+  claim value.is_pointed(
+    result,
+    whole_size,
+    value.from_digits(false, digits, whole_size - digits.size),
+  )
+
   padded = digits.pad_end(whole_size + 1, '0')
+  proof value.trailing_zeros(padded, digits.size)
+  prove value.are_digits(padded)
+  prove padded.bytes[..whole_size] + padded.bytes[whole_size..] == padded.bytes
   "{padded[..whole_size]}.{padded[whole_size..]}"
+}
+
+fn power_suffix(power: Int) -> Text {
+  claim result.size > 0 and result[0] == 'E' and parsed_int(result.bytes[1..]) == power
+
+  proof int_reads_back(power.abs(), 2)
+  "E{if power < 0 { "-" } else { "+" }}{power.abs().zero_pad(2)}"
 }

@@ -46,3 +46,72 @@ pub proof fn trailing_zeros(digits: [u8], end: Int) {
 
   if end < digits.size { trailing_zeros(digits[..digits.size - 1], end) }
 }
+
+// The text is some digits with a point among them, and has this magnitude.
+pub spec fn is_pointed(text: [u8], point: Int, magnitude: Value) -> Bool {
+  0 < point < text.size
+    and text[point] == '.'
+    and are_digits(text[..point] + text[point + 1..])
+    and magnitude.equals(
+      from_digits(false, text[..point] + text[point + 1..], point + 1 - text.size)
+    )
+}
+
+pub proof fn spelled_by_parts(
+  is_negative: Bool,
+  body: [u8],
+  point: Int,
+  magnitude: Value,
+  suffix: [u8],
+  power: Int,
+) {
+  require is_pointed(body, point, magnitude)
+  require if suffix.size == 0 {
+    power == 0
+  } else {
+    suffix[0] == 'E' and parsed_int(suffix[1..]) == power
+  }
+
+  spec mantissa = if is_negative { "-".bytes + body } else { body }
+  claim spelled(mantissa + suffix) is some(exact)
+    and Value {
+      units: if is_negative { -magnitude.units } else { magnitude.units },
+      scale: magnitude.scale + power,
+    }.equals(exact)
+
+  digits = body[..point] + body[point + 1..]
+  prove every at in 0..point { body[at] == digits[at] }
+  prove every at in point + 1..body.size { body[at] == digits[at - 1] }
+  prove every c in body { c == '.' or '0' <= c <= '9' }
+  prove every c in mantissa { c is not 'E' | 'e' | 'D' | 'd' }
+  word = mantissa + suffix
+  prove word.find_where(c => c is 'E' | 'e' | 'D' | 'd')
+    == if suffix.size == 0 { none } else { some(mantissa.size) }
+  prove spelled(word) == signed(mantissa, power)
+  prove signed(mantissa, power) == unsigned(is_negative, body, power)
+  prove body.find_where(c => c == '.') == point
+  prove unsigned(is_negative, body, power)
+    == from_digits(is_negative, digits, power + point + 1 - body.size)
+}
+
+pub proof fn equals_is_transitive(a: Value, b: Value, c: Value) {
+  require a.equals(b), b.equals(c)
+  claim a.equals(c)
+
+  finest = min(a.scale, min(b.scale, c.scale))
+  equals_at(a, b, finest)
+  equals_at(b, c, finest)
+  equals_at(a, c, finest)
+}
+
+// Two values can be compared at any scale that's fine enough for both.
+pub proof fn equals_at(a: Value, b: Value, scale: Int) {
+  require scale <= a.scale, scale <= b.scale
+  claim a.equals(b) == (a.units_at(scale) == b.units_at(scale))
+
+  finer = min(a.scale, b.scale)
+  power_of_sum(10, a.scale - finer, finer - scale)
+  power_of_sum(10, b.scale - finer, finer - scale)
+  prove a.units_at(scale) == a.units_at(finer) * 10.power(finer - scale)
+  prove b.units_at(scale) == b.units_at(finer) * 10.power(finer - scale)
+}
