@@ -109,12 +109,19 @@ fn from_integer(is_negative: Bool, digits: Str, scale: Int) -> Number? {
 
 // Returns the exact product, or none if its power of ten is beyond two billion.
 pub fn Number.times(self, other: Number) -> Number? {
+  claim if result is some(product) { product.value().equals(@value().times(other.value())) }
+
   digits = @integer().mul(other.integer()).decimal()
+  proof decimal_back(value_of_digits(@digits, 10) * value_of_digits(other.digits, 10))
+  prove value.from_digits(@is_negative != other.is_negative, digits, @scale() + other.scale())
+    == @value().times(other.value())
   from_integer(@is_negative != other.is_negative, digits, @scale() + other.scale())
 }
 
 // A number's magnitude is `integer` times ten to the power `scale`.
 fn Number.integer(self) -> Nat {
+  claim result.value() == value_of_digits(@digits, 10)
+
   if @is_zero() { return Nat.zero() }
   Nat.parse_decimal(@digits, max_digits: @digits.size) else panic("a number has only digits")
 }

@@ -13,6 +13,10 @@ pub spec fn Value.equals(self, other: Value) -> Bool {
   @units_at(finer) == other.units_at(finer)
 }
 
+pub spec fn Value.times(self, other: Value) -> Value {
+  Value { units: @units * other.units, scale: @scale + other.scale }
+}
+
 pub spec fn are_digits(text: [u8]) -> Bool {
   every c in text { '0' <= c <= '9' }
 }

@@ -8,6 +8,7 @@ import ../basis { BasisSet, Exponent, Function, Orbital }
 import ../blocks { Block, Row }
 import ../elements { Element }
 import ../number { Number }
+import ../value
 import ./reading { Line, Lines }
 import ./writing { Section }
 
@@ -76,7 +77,20 @@ fn read_block(edit lines: Lines) -> List<Function> {
 // A scale factor multiplies the exponents by its square. The other dialects have no such thing, so
 // it's applied as the file is read.
 fn scaled(exponent: Exponent, scale: Number) -> Exponent? {
-  Exponent.of(try exponent.times(try scale.times(scale)))
+  claim if result is some(product) {
+    product.value().equals(exponent.value().times(scale.value().times(scale.value())))
+  }
+
+  square = try scale.times(scale)
+  product = try exponent.times(square)
+  spec exact_square = scale.value().times(scale.value())
+  proof value.equal_factors(square.value(), exact_square, exponent.value())
+  proof value.equals_is_transitive(
+    product.value(),
+    exponent.value().times(square.value()),
+    exponent.value().times(exact_square),
+  )
+  Exponent.of(product)
 }
 
 pub fn write(sections: [Section]) -> Text {

@@ -115,3 +115,12 @@ pub proof fn equals_at(a: Value, b: Value, scale: Int) {
   prove a.units_at(scale) == a.units_at(finer) * 10.power(finer - scale)
   prove b.units_at(scale) == b.units_at(finer) * 10.power(finer - scale)
 }
+
+pub proof fn equal_factors(a: Value, b: Value, factor: Value) {
+  require a.equals(b)
+  claim factor.times(a).equals(factor.times(b))
+
+  finer = min(a.scale, b.scale)
+  prove factor.times(a).units_at(factor.scale + finer) == factor.units * a.units_at(finer)
+  prove factor.times(b).units_at(factor.scale + finer) == factor.units * b.units_at(finer)
+}
