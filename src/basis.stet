@@ -31,6 +31,19 @@ pub spec fn nonzero(terms: [Primitive]) -> [Primitive] {
   terms.filter(term => not term.weight.is_zero())
 }
 
+// The function with these terms, for claims. A proof's lists can be longer than a real one.
+pub spec fn sum_of(orbital: Orbital, terms: [Primitive]) -> Function? {
+  if terms.size > Size.max_items() { return none }
+  Function { orbital, primitives: nonzero(terms).sorted().reversed() }
+}
+
+pub proof fn sum_is_unique(function: Function, terms: [Primitive]) {
+  require terms.size <= Size.max_items(), is_permutation(function.primitives, nonzero(terms))
+  claim sum_of(function.orbital, terms) == function
+
+  if sum_of(function.orbital, terms) is some(sum) { equal_by_terms(sum, function) }
+}
+
 // Two functions are equal exactly when they have the same type and the same terms, in any order.
 pub proof fn equal_by_terms(a: Function, b: Function) {
   claim (a == b) == (a.orbital == b.orbital and is_permutation(a.primitives, b.primitives))

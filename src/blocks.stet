@@ -21,6 +21,9 @@ pub spec fn Block.exponents(self) -> [Exponent] { exponents_of(@rows) }
 spec fn exponents_of(rows: [Row]) -> [Exponent] { rows.map(row => row.exponent) }
 
 spec fn terms_of(rows: [Row], column: Int) -> [Primitive] {
+  require every row in rows { 0 <= column < row.weights.size }
+  claim result.size <= rows.size
+
   basis.nonzero(rows.map(row => Primitive { exponent: row.exponent, weight: row.weights[column] }))
 }
 

@@ -3,6 +3,7 @@ import ../basis { BasisSet, Entry, Exponent, Function, Harmonics, Orbital }
 import ../blocks { Block, Row }
 import ../elements { Element }
 import ../number { Number }
+import ./meaning
 
 // Why a file was refused, and the line to look at.
 pub data Refusal { line_number: Int, message: Text }
@@ -26,13 +27,13 @@ pub fn Line.starts_with(self, word: Str) -> Bool { @words[0].equals_no_case_asci
 const starts_number = ascii_set("0123456789.+-")
 
 // A row begins with a number. So does a Turbomole header, such as "3 s", but a letter follows that.
-fn Line.is_row(self) -> Bool {
+pub fn Line.is_row(self) -> Bool {
   is_header = @words.get(1) is some(second) and second.size == 1 and second[0].is_letter()
   starts_number.has(@words[0][0]) and not is_header
 }
 
 // The lines of a file, and how many of them have been read.
-pub type Lines { all: List<Line>, position: Size = 0, last_number: Int }
+pub type Lines { pub readonly all: List<Line>, pub readonly position: Size = 0, last_number: Int }
   claim @position <= @all.size
 
 pub fn Lines.new(text: Str, comment: AsciiSet) -> Lines {
@@ -89,8 +90,14 @@ pub fn Lines.require_end(self, after: Str) {
 
 // Reads all of the rows that come next, however many their header declared.
 pub fn Lines.rows(edit self) -> List<Line> {
+  claim @all == old @all and result == @all[old @position..@position]
+  claim @position == @all.size or not @all[@position].is_row()
+  claim if old @position > 0 { result == meaning.rows_under(@all, old @position - 1) }
+
   var rows = List<Line>()
   while @peek() is some(line) and line.is_row() {
+    invariant rows == @all[old @position..@position] and every row in rows { row.is_row() }
+
     rows.push(line)
     @position += 1
   }
@@ -104,6 +111,9 @@ pub fn Lines.counted_rows(edit self, header: Line, count: Str) -> List<Line> {
   claim if succeeds { count.to_u64() is some(number) and result.size == number }
   claim if succeeds { result == @all[old @position..@position] }
   claim if succeeds and @position < @all.size { not @all[@position].is_row() }
+  claim if succeeds and old @position > 0 {
+    meaning.counted_rows_under(@all, old @position - 1, count) == some(result)
+  }
 
   declared = count.to_u64() else fail header.refusal("\"{count}\" isn't a count of rows")
   rows = @rows()
@@ -128,18 +138,26 @@ pub fn Line.read_symbol(self, word: Str) -> Element {
   elements.with_symbol(word) else fail @refusal("\"{word}\" isn't an element")
 }
 
-// `letters` has the dialect's letter for each orbital type, in order.
 pub fn Line.read_orbital(self, word: Str, letters: Str) -> Orbital {
+  orbital_named(word, letters)
+    else fail @refusal("\"{word}\" isn't one of the orbital types {letters}")
+}
+
+// `letters` has the dialect's letter for each orbital type, in order.
+pub fn orbital_named(word: Str, letters: Str) -> Orbital? {
   for orbital in Orbital.all {
     if word.equals_no_case_ascii(letters[Int(orbital)..=Int(orbital)]) { return orbital }
   }
 
-  fail @refusal("\"{word}\" isn't one of the orbital types {letters}")
+  none
 }
 
 // Reads rows that each have an exponent, and a weight for each column.
 pub fn read_block(header: Line, columns: [Orbital], lines: [Line]) -> Block {
   claim if succeeds { result.columns == columns and result.rows.size == lines.size }
+  claim if succeeds {
+    meaning.cells_of(result) == lines.map(line => meaning.numbers_in(line.words))
+  }
 
   if lines.is_empty() { fail header.refusal("the block has no rows") }
   Block { columns, rows: lines.map(line => line.read_row(columns.size)) }
@@ -147,16 +165,32 @@ pub fn read_block(header: Line, columns: [Orbital], lines: [Line]) -> Block {
 
 fn Line.read_row(self, width: Size) -> Row {
   claim if succeeds { result.weights.size == width and @words.size == width + 1 }
+  claim if succeeds { meaning.cells_in(result) == meaning.numbers_in(@words) }
 
   if @words.size != width + 1 {
     fail @unexpected("an exponent and {width.with_noun("weight", "weights")}")
   }
 
-  Row { exponent: @read_exponent(@words[0]), weights: @words[1..].map(word => @read_number(word)) }
+  row = Row {
+    exponent: @read_exponent(@words[0]),
+    weights: @words[1..].map(word => @read_number(word)),
+  }
+
+  prove every at in 1..@words.size { Number.parse(@words[at]) == row.weights[at - 1] }
+  prove every at in 0..@words.size { meaning.cells_in(row)[at] == meaning.numbers_in(@words)[at] }
+  row
 }
 
 pub fn functions_of(header: Line, block: Block) -> List<Function> {
-  block.functions().map(function => header.nonzero(function))
+  claim if succeeds {
+    meaning.columns_of(block.columns, meaning.cells_of(block)) == some(result)
+  }
+
+  claim if succeeds { result.size == block.columns.size }
+
+  functions = block.functions().map(function => header.nonzero(function))
+  proof meaning.columns_of_block(block, functions)
+  functions
 }
 
 pub fn Line.nonzero(self, take function: Function) -> Function {
@@ -167,6 +201,10 @@ pub fn Line.nonzero(self, take function: Function) -> Function {
 // Adds an element in a dialect that gives each one a single section. A second section usually means
 // that two sets were pasted together, so it's refused.
 pub fn add_element(edit set: BasisSet, header: Line, element: Element, functions: [Function]) {
+  claim if succeeds {
+    functions.size > 0 and meaning.is_extended(old set, set, element, functions)
+  }
+
   if set.has(element) { fail header.refusal("{element.symbol} is defined twice") }
   if functions.is_empty() { fail header.refusal("{element.symbol} has no functions") }
   set[element] = Entry { functions }
@@ -174,6 +212,8 @@ pub fn add_element(edit set: BasisSet, header: Line, element: Element, functions
 
 // Adds to an element in a dialect where each block names its element.
 pub fn add_functions(edit set: BasisSet, element: Element, take functions: List<Function>) {
+  claim meaning.is_extended(old set, set, element, old functions)
+
   set.get_or_insert(element, Entry { functions: [] }).functions.append(functions)
 }
 

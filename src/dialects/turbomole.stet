@@ -9,6 +9,8 @@
 //     *
 //     $end
 import ../basis { BasisSet, Function }
+import ../elements { Element }
+import ./meaning { Parsed }
 import ./reading { Line, Lines }
 import ./writing { Section }
 
@@ -24,24 +26,61 @@ pub const default_name: SetName = "custom"
 pub fn begins_with(line: Line) -> Bool { line.is_only("$basis") }
 
 pub fn read(text: Str) -> BasisSet {
+  claim if succeeds {
+    meaning.has_no_empty_entry(result) and every element: Element {
+      sections_from(Lines(text, "#").all, 2, element)
+        == some(meaning.functions_for(result, element))
+    }
+  }
+
   var lines = Lines(text, comment: "#"), set = BasisSet()
+  spec all = lines.all
   lines.require_word("$basis")
   lines.require_word("*")
   while not lines.skip("$end") {
+    invariant lines.all == all and meaning.has_no_empty_entry(set)
+    invariant every element: Element {
+      sections_from(all, 2, element) == meaning.joined(
+        meaning.functions_for(set, element),
+        sections_from(all, lines.position, element),
+      )
+    }
+
     header = lines.next("$end")
     if header.starts_with("$ecp") { fail header.core_potential() }
     element = header.read_symbol(header.words[0])
     lines.require_word("*")
-    var functions = List<Function>()
-    while not lines.skip("*") { functions.append(read_block(edit lines)) }
-    reading.add_element(edit set, header, element, functions)
+    reading.add_element(edit set, header, element, read_blocks(edit lines))
   }
 
   lines.require_end(after: "$end")
   set
 }
 
+fn read_blocks(edit lines: Lines) -> List<Function> {
+  claim lines.all == old lines.all
+  claim if succeeds {
+    blocks_from(lines.all, old lines.position) == Parsed { functions: result, end: lines.position }
+  }
+
+  var functions = List<Function>()
+  while not lines.skip("*") {
+    invariant lines.all == old lines.all
+    invariant blocks_from(lines.all, old lines.position)
+      == blocks_from(lines.all, lines.position)?.after(functions)
+
+    functions.append(read_block(edit lines))
+  }
+
+  functions
+}
+
 fn read_block(edit lines: Lines) -> List<Function> {
+  claim lines.all == old lines.all
+  claim if succeeds {
+    block_at(lines.all, old lines.position) == Parsed { functions: result, end: lines.position }
+  }
+
   header = lines.next("*")
   [count, kind] = header.words else fail header.unexpected("a block, as in \"3 s\", or *")
   orbital = header.read_orbital(kind, letters)
@@ -49,6 +88,38 @@ fn read_block(edit lines: Lines) -> List<Function> {
     header,
     reading.read_block(header, [orbital], lines.counted_rows(header, count)),
   )
+}
+
+// The grammar. This is what the sections from `at` to the end of the file give the element.
+spec fn sections_from(lines: [Line], at: Int, element: Element) -> [Function]? {
+  decreases lines.size - at
+
+  header = try lines.get(at)
+  if header.is_only("$end") {
+    return if at + 1 == lines.size { [] } else { none }
+  }
+
+  if not (try lines.get(at + 1)).is_only("*") { return none }
+  section = try blocks_from(lines, at + 2)
+  own = if (try elements.with_symbol(header.words[0])) == element { section.functions } else { [] }
+  meaning.joined(own, sections_from(lines, section.end, element))
+}
+
+spec fn blocks_from(lines: [Line], at: Int) -> Parsed? {
+  decreases lines.size - at
+  claim if result is some(parsed) { at < parsed.end <= lines.size }
+
+  if (try lines.get(at)).is_only("*") { return Parsed { functions: [], end: at + 1 } }
+  block = try block_at(lines, at)
+  blocks_from(lines, block.end)?.after(block.functions)
+}
+
+spec fn block_at(lines: [Line], at: Int) -> Parsed? {
+  [count, kind] = (try lines.get(at)).words else return none
+  rows = try meaning.counted_rows_under(lines, at, count)
+  orbital = try reading.orbital_named(kind, letters)
+  functions = try meaning.columns_of([orbital], rows.map(row => meaning.numbers_in(row.words)))
+  Parsed { functions, end: at + 1 + rows.size }
 }
 
 pub fn write(sections: [Section], name: SetName) -> Text {

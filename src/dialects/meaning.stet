@@ -1,0 +1,116 @@
+// What a file's lines mean, in terms that the dialects share. Only claims use this. Each dialect
+// builds a plain grammar on it, which gives none for a malformed file, and its reader is proved to
+// accept nothing else and to return just the functions that the grammar gives.
+import ../basis { BasisSet, Exponent, Function, Orbital, Primitive }
+import ../blocks { Block, Row }
+import ../elements { Element }
+import ../number { Number }
+import ../value
+import ./reading { Line }
+
+// Some functions, and the position of the line after theirs.
+pub spec data Parsed { functions: [Function], end: Int }
+
+// All of the rows that follow the line at `at`.
+pub spec fn rows_under(lines: [Line], at: Int) -> [Line] {
+  require 0 <= at < lines.size
+
+  rest = lines[at + 1..]
+  rest[..rest.find_where(line => not line.is_row()) else rest.size]
+}
+
+// The same, but none if `count` doesn't spell how many there are.
+pub spec fn counted_rows_under(lines: [Line], at: Int, count: Str) -> [Line]? {
+  require 0 <= at < lines.size
+
+  rows = rows_under(lines, at)
+  if value_of_digits(count, 10) == rows.size and value.are_digits(count) { rows } else { none }
+}
+
+pub spec fn numbers_in(words: [Str]) -> [Number?] { words.map(word => Number.parse(word)) }
+
+// Each row has an exponent, and then a weight for each orbital. Each column is a function.
+pub spec fn columns_of(orbitals: [Orbital], rows: [[Number?]]) -> [Function]? {
+  if any row in rows { row.size != orbitals.size + 1 } { return none }
+  all_of(
+    range_list(0, orbitals.size)
+      .map(column => function_of(orbitals[column], terms_in(rows, column)))
+  )
+}
+
+spec fn terms_in(rows: [[Number?]], column: Int) -> [Primitive?] {
+  rows.map(row => term_of(try row.get(0), try row.get(column + 1)))
+}
+
+pub spec fn term_of(exponent: Number?, weight: Number?) -> Primitive? {
+  Primitive { exponent: try Exponent.of(try exponent), weight: try weight }
+}
+
+// A function needs a nonzero weight.
+pub spec fn function_of(orbital: Orbital, terms: [Primitive?]) -> Function? {
+  function = try basis.sum_of(orbital, try all_of(terms))
+  if function.primitives.is_empty() { none } else { function }
+}
+
+// The items, or none if any is missing.
+pub spec fn all_of<T: Exact>(items: [T?]) -> [T]? {
+  claim (result is not none) == every item in items { item is not none }
+  claim if result is some(all) {
+    all.size == items.size and every at in 0..all.size { identical(items[at], some(all[at])) }
+  }
+
+  if items.size == 0 { return [] }
+  (try all_of(items[..items.size - 1])) + [try items[items.size - 1]]
+}
+
+pub spec fn joined(first: [Function], rest: [Function]?) -> [Function]? { first + try rest }
+
+pub spec fn Parsed.after(self, first: [Function]) -> Parsed {
+  Parsed { functions: first + @functions, end: @end }
+}
+
+pub spec fn functions_for(set: BasisSet, element: Element) -> [Function] {
+  if set.get(element) is some(entry) { entry.functions } else { [] }
+}
+
+pub spec fn has_no_empty_entry(set: BasisSet) -> Bool {
+  every _, entry in set { entry.functions.size > 0 }
+}
+
+// The element has these functions after any that it had, and nothing else has changed.
+pub spec fn is_extended(
+  before: BasisSet,
+  after: BasisSet,
+  element: Element,
+  functions: [Function],
+) -> Bool {
+  functions_for(after, element) == functions_for(before, element) + functions
+    and every other: Element { other == element or after.get(other) == before.get(other) }
+}
+
+// A block's rows, as a file has them.
+pub spec fn cells_of(block: Block) -> [[Number?]] { block.rows.map(row => cells_in(row)) }
+
+pub spec fn cells_in(row: Row) -> [Number?] {
+  exponent: Number? = row.exponent
+  [exponent] + row.weights.map(weight => some(weight))
+}
+
+pub proof fn columns_of_block(block: Block, functions: [Function]) {
+  require functions.size == block.columns.size
+  require every column, function in functions {
+    block.holds(column, function) and function.primitives.size > 0
+  }
+
+  claim columns_of(block.columns, cells_of(block)) == some(functions)
+
+  rows = cells_of(block)
+  prove every column in 0..functions.size {
+    function_of(block.columns[column], terms_in(rows, column)) == some(functions[column])
+  } by {
+    terms = block.rows.map(row => Primitive { exponent: row.exponent, weight: row.weights[column] })
+    prove every at in 0..rows.size { terms_in(rows, column)[at] == some(terms[at]) }
+    prove all_of(terms_in(rows, column)) == some(terms)
+    basis.sum_is_unique(functions[column], terms)
+  }
+}
