@@ -6,7 +6,8 @@
 //     1     0.1687144    1.0    1.0
 //     $END
 import ../basis { BasisSet, Function, Orbital }
-import ../elements
+import ../elements { Element }
+import ./meaning { Parsed }
 import ./reading { Line, Lines }
 import ./writing { Section }
 
@@ -15,31 +16,79 @@ const letters = "SPDFGHIJ"
 pub fn begins_with(line: Line) -> Bool { line.is_only("$DATA") }
 
 pub fn read(text: Str) -> BasisSet {
+  claim if succeeds {
+    meaning.has_no_empty_entry(result) and every element: Element {
+      sections_from(Lines(text, "!").all, 1, element)
+        == some(meaning.functions_for(result, element))
+    }
+  }
+
   var lines = Lines(text, comment: "!"), set = BasisSet()
+  spec all = lines.all
   lines.require_word("$DATA")
   while not lines.skip("$END") {
-    header = lines.next("$END")
-    element = elements.with_name(header.words.join(" "))
-      else fail header.unexpected("an element's name, as in HYDROGEN")
-    var functions = List<Function>()
-    while lines.peek() is some(line) and line.words.size > 1 {
-      functions.append(read_block(edit lines))
+    invariant lines.all == all and meaning.has_no_empty_entry(set)
+    invariant every element: Element {
+      sections_from(all, 1, element) == meaning.joined(
+        meaning.functions_for(set, element),
+        sections_from(all, lines.position, element),
+      )
     }
 
-    reading.add_element(edit set, header, element, functions)
+    header = lines.next("$END")
+    element = element_in(header) else fail header.unexpected("an element's name, as in HYDROGEN")
+    reading.add_element(edit set, header, element, read_blocks(edit lines))
   }
 
   lines.require_end(after: "$END")
   set
 }
 
+fn element_in(header: Line) -> Element? { elements.with_name(header.words.join(" ")) }
+
+fn read_blocks(edit lines: Lines) -> List<Function> {
+  claim lines.all == old lines.all
+  claim if succeeds {
+    blocks_from(lines.all, old lines.position) == Parsed { functions: result, end: lines.position }
+  }
+
+  var functions = List<Function>()
+  while lines.peek() is some(line) and line.words.size > 1 {
+    invariant lines.all == old lines.all
+    invariant blocks_from(lines.all, old lines.position)
+      == blocks_from(lines.all, lines.position)?.after(functions)
+
+    functions.append(read_block(edit lines))
+  }
+
+  functions
+}
+
 fn read_block(edit lines: Lines) -> List<Function> {
+  claim lines.all == old lines.all
+  claim if succeeds {
+    block_at(lines.all, old lines.position) == Parsed { functions: result, end: lines.position }
+  }
+
   header = lines.next("a block")
   [kind, count] = header.words else fail header.unexpected("a block, as in \"S 3\"")
   is_combined = kind.equals_no_case_ascii("L")
   columns: List<Orbital> = if is_combined { [:s, :p] } else { [header.read_orbital(kind, letters)] }
+  rows = without_row_numbers(lines.counted_rows(header, count))
+  reading.functions_of(header, reading.read_block(header, columns, rows))
+}
+
+fn without_row_numbers(lines: [Line]) -> List<Line> {
+  claim if succeeds { are_numbered(lines) }
+  claim if succeeds {
+    result.map(row => meaning.numbers_in(row.words))
+      == lines.map(row => meaning.numbers_in(row.words[1..]))
+  }
+
   var rows = List<Line>()
-  for index, line in lines.counted_rows(header, count) {
+  for index, line in lines {
+    invariant rows.size == index and every at in 0..index { rows[at].words == lines[at].words[1..] }
+
     if line.words[0].to_int() != index + 1 or line.words.size == 1 {
       fail line.unexpected("row number {index + 1} and its values")
     }
@@ -47,7 +96,51 @@ fn read_block(edit lines: Lines) -> List<Function> {
     rows.push(Line { number: line.number, words: line.words[1..] })
   }
 
-  reading.functions_of(header, reading.read_block(header, columns, rows))
+  rows
+}
+
+// The grammar. This is what the sections from `at` to the end of the file give the element.
+spec fn sections_from(lines: [Line], at: Int, element: Element) -> [Function]? {
+  decreases lines.size - at
+
+  header = try lines.get(at)
+  if header.is_only("$END") {
+    return if at + 1 == lines.size { [] } else { none }
+  }
+
+  section = try blocks_from(lines, at + 1)
+  own = if (try element_in(header)) == element { section.functions } else { [] }
+  meaning.joined(own, sections_from(lines, section.end, element))
+}
+
+spec fn blocks_from(lines: [Line], at: Int) -> Parsed? {
+  decreases lines.size - at
+  claim if result is some(parsed) { at <= parsed.end }
+
+  if not (lines.get(at) is some(line) and line.words.size > 1) {
+    return Parsed { functions: [], end: at }
+  }
+
+  block = try block_at(lines, at)
+  blocks_from(lines, block.end)?.after(block.functions)
+}
+
+spec fn block_at(lines: [Line], at: Int) -> Parsed? {
+  [kind, count] = (try lines.get(at)).words else return none
+  rows = try meaning.counted_rows_under(lines, at, count)
+  if not are_numbered(rows) { return none }
+  orbitals: [Orbital] = if kind.equals_no_case_ascii("L") {
+    [:s, :p]
+  } else {
+    [try reading.orbital_named(kind, letters)]
+  }
+
+  functions = try meaning.columns_of(orbitals, rows.map(row => meaning.numbers_in(row.words[1..])))
+  Parsed { functions, end: at + 1 + rows.size }
+}
+
+spec fn are_numbered(rows: [Line]) -> Bool {
+  every index, row in rows { parsed_int(row.words[0]) == index + 1 }
 }
 
 pub fn write(sections: [Section]) -> Text {
