@@ -6,6 +6,8 @@
 //          0.122     0.50124     1.0
 //     END
 import ../basis { BasisSet, Function, Harmonics, Orbital }
+import ../elements { Element }
+import ./meaning
 import ./reading { Line, Lines }
 import ./writing { Section }
 
@@ -14,9 +16,24 @@ const letters = "SPDFGHIK"
 pub fn begins_with(line: Line) -> Bool { line.starts_with("basis") or line.is_only("ecp") }
 
 pub fn read(text: Str) -> BasisSet {
+  claim if succeeds {
+    meaning.has_no_empty_entry(result) and every element: Element {
+      blocks_from(Lines(text, "#").all, 1, element) == some(meaning.functions_for(result, element))
+    }
+  }
+
   var lines = Lines(text, comment: "#"), set = BasisSet()
+  spec all = lines.all
   harmonics = read_opening(lines.next("BASIS"))
   while not lines.skip("end") {
+    invariant lines.all == all and meaning.has_no_empty_entry(set)
+    invariant every element: Element {
+      blocks_from(all, 1, element) == meaning.joined(
+        meaning.functions_for(set, element),
+        blocks_from(all, lines.position, element),
+      )
+    }
+
     header = lines.next("END")
     [symbol, kind] = header.words else fail header.unexpected("a block, as in \"H S\", or END")
     element = header.read_symbol(symbol)
@@ -51,6 +68,8 @@ fn read_opening(line: Line) -> Harmonics? {
 
 // The first row decides how many columns the block has.
 fn read_block(header: Line, kind: Str, rows: [Line]) -> List<Function> {
+  claim if succeeds { functions_in(kind, rows) == some(result) and result.size > 0 }
+
   columns: List<Orbital> = if kind.equals_no_case_ascii("SP") {
     [:s, :p]
   } else {
@@ -59,6 +78,29 @@ fn read_block(header: Line, kind: Str, rows: [Line]) -> List<Function> {
   }
 
   reading.functions_of(header, reading.read_block(header, columns, rows))
+}
+
+// The grammar. This is what the blocks from `at` to the end of the file give the element.
+spec fn blocks_from(lines: [Line], at: Int, element: Element) -> [Function]? {
+  decreases lines.size - at
+
+  header = try lines.get(at)
+  if header.is_only("end") {
+    return if at + 1 == lines.size { [] } else { none }
+  }
+
+  [symbol, kind] = header.words else return none
+  rows = meaning.rows_under(lines, at)
+  functions = try functions_in(kind, rows)
+  own = if (try elements.with_symbol(symbol)) == element { functions } else { [] }
+  meaning.joined(own, blocks_from(lines, at + 1 + rows.size, element))
+}
+
+spec fn functions_in(kind: Str, rows: [Line]) -> [Function]? {
+  cells = rows.map(row => meaning.numbers_in(row.words))
+  if kind.equals_no_case_ascii("SP") { return meaning.columns_of([:s, :p], cells) }
+  orbital = try reading.orbital_named(kind, letters)
+  meaning.columns_of((try rows.first()).words[1..].map(_ => orbital), cells)
 }
 
 pub fn write(sections: [Section], harmonics: Harmonics?) -> Text {
