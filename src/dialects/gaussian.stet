@@ -9,6 +9,7 @@ import ../blocks { Block, Row }
 import ../elements { Element }
 import ../number { Number }
 import ../value
+import ./meaning { Parsed }
 import ./reading { Line, Lines }
 import ./writing { Section }
 
@@ -18,22 +19,62 @@ const separator = "****"
 pub fn begins_with(line: Line) -> Bool { line.is_only(separator) or line.words.last() == "0" }
 
 pub fn read(text: Str) -> BasisSet {
+  claim if succeeds {
+    meaning.has_no_empty_entry(result) and every element: Element {
+      file_gives(Lines(text, "!").all, element) == some(meaning.functions_for(result, element))
+    }
+  }
+
   var lines = Lines(text, comment: "!"), set = BasisSet()
+  spec all = lines.all
   harmonics = lines.harmonics()  // Psi4 adds this line, which Gaussian itself doesn't accept.
   _ = lines.skip(separator)
   while lines.peek() is not none {
+    invariant lines.all == all and meaning.has_no_empty_entry(set)
+    invariant every element: Element {
+      file_gives(all, element) == meaning.joined(
+        meaning.functions_for(set, element),
+        sections_from(all, lines.position, element),
+      )
+    }
+
     header = lines.next("an element")
     named = read_elements(header)
-    var functions = List<Function>()
-    while not lines.skip(separator) { functions.append(read_block(edit lines)) }
-    for element in named { reading.add_element(edit set, header, element, functions) }
+    add_elements(edit set, header, named, read_blocks(edit lines))
   }
 
   basis.with_harmonics(set, harmonics)
 }
 
+fn add_elements(edit set: BasisSet, header: Line, named: [Element], functions: [Function]) {
+  proved require meaning.has_no_empty_entry(set)
+  claim if succeeds { meaning.has_no_empty_entry(set) }
+  claim if succeeds { is_shared(old set, set, named, functions) }
+
+  for at, element in named {
+    invariant meaning.has_no_empty_entry(set) and is_shared(old set, set, named[..at], functions)
+    invariant every done in named[..at] { set.has(done) }
+
+    reading.add_element(edit set, header, element, functions)
+  }
+}
+
+spec fn is_shared(
+  before: BasisSet,
+  after: BasisSet,
+  named: [Element],
+  functions: [Function],
+) -> Bool {
+  every element: Element {
+    meaning.functions_for(after, element)
+      == meaning.functions_for(before, element) + if named.has(element) { functions } else { [] }
+  }
+}
+
 // Several elements may share a section. In a library file, each symbol has a minus sign before it.
 fn read_elements(header: Line) -> List<Element> {
+  claim if succeeds { elements_in(header) == some(result) }
+
   symbols = header.words[..header.words.size - 1]
   if symbols.is_empty() or header.words.last() != "0" {
     fail header.unexpected("an element, as in \"H 0\"")
@@ -42,7 +83,30 @@ fn read_elements(header: Line) -> List<Element> {
   symbols.map(symbol => header.read_symbol(symbol.trim_prefix("-")))
 }
 
+fn read_blocks(edit lines: Lines) -> List<Function> {
+  claim lines.all == old lines.all
+  claim if succeeds {
+    blocks_from(lines.all, old lines.position) == Parsed { functions: result, end: lines.position }
+  }
+
+  var functions = List<Function>()
+  while not lines.skip(separator) {
+    invariant lines.all == old lines.all
+    invariant blocks_from(lines.all, old lines.position)
+      == blocks_from(lines.all, lines.position)?.after(functions)
+
+    functions.append(read_block(edit lines))
+  }
+
+  functions
+}
+
 fn read_block(edit lines: Lines) -> List<Function> {
+  claim lines.all == old lines.all
+  claim if succeeds {
+    block_at(lines.all, old lines.position) == Parsed { functions: result, end: lines.position }
+  }
+
   header = lines.next(separator)
   if header.words[0].upper_ascii().ends_with("-ECP") { fail header.core_potential() }
   [kind, count, scale_word, ..] =
@@ -53,25 +117,43 @@ fn read_block(edit lines: Lines) -> List<Function> {
     fail header.unexpected("nothing after the scale factor")
   }
 
-  columns: List<Orbital> = match kind.upper_ascii() {
-    "SP" => [:s, :p]
-    "SPD" => [:s, :p, :d]
-    else => [header.read_orbital(kind, letters)]
-  }
-
+  columns = read_columns(header, kind)
   scale = header.read_number(scale_word)
   if not scale.is_positive() {
     fail header.refusal("the scale factor {scale_word} isn't positive")
   }
 
   block = reading.read_block(header, columns, lines.counted_rows(header, count))
+  reading.functions_of(header, scale_block(header, block, scale))
+}
+
+fn read_columns(header: Line, kind: Str) -> List<Orbital> {
+  claim if succeeds { orbitals_in(kind) == some(result) }
+
+  match kind.upper_ascii() {
+    "SP" => [:s, :p]
+    "SPD" => [:s, :p, :d]
+    else => [header.read_orbital(kind, letters)]
+  }
+}
+
+fn scale_block(header: Line, block: Block, scale: Number) -> Block {
+  claim if succeeds { result.columns == block.columns }
+  claim if succeeds {
+    meaning.cells_of(result) == meaning.cells_of(block).map(row => scaled_row(row, scale))
+  }
+
   rows = block.rows.map(row => {
     exponent =
       scaled(row.exponent, scale) else fail header.refusal("a scaled exponent is out of range")
     Row { exponent, weights: row.weights }
   })
 
-  reading.functions_of(header, Block { columns, rows })
+  prove every at in 0..rows.size {
+    meaning.cells_in(rows[at]) == scaled_row(meaning.cells_in(block.rows[at]), scale)
+  }
+
+  Block { columns: block.columns, rows }
 }
 
 // A scale factor multiplies the exponents by its square. The other dialects have no such thing, so
@@ -91,6 +173,61 @@ fn scaled(exponent: Exponent, scale: Number) -> Exponent? {
     exponent.value().times(exact_square),
   )
   Exponent.of(product)
+}
+
+// The grammar. This is what the file gives the element.
+spec fn file_gives(lines: [Line], element: Element) -> [Function]? {
+  at = meaning.after_harmonics(lines)
+  has_separator = lines.get(at) is some(line) and line.is_only(separator)
+  sections_from(lines, if has_separator { at + 1 } else { at }, element)
+}
+
+spec fn sections_from(lines: [Line], at: Int, element: Element) -> [Function]? {
+  decreases lines.size - at
+
+  header = lines.get(at) else return []
+  section = try blocks_from(lines, at + 1)
+  own = if (try elements_in(header)).has(element) { section.functions } else { [] }
+  meaning.joined(own, sections_from(lines, section.end, element))
+}
+
+spec fn elements_in(header: Line) -> [Element]? {
+  if header.words.size < 2 or header.words.last() != "0" { return none }
+  symbols = header.words[..header.words.size - 1]
+  meaning.all_of(symbols.map(symbol => elements.with_symbol(symbol.trim_prefix("-"))))
+}
+
+spec fn blocks_from(lines: [Line], at: Int) -> Parsed? {
+  decreases lines.size - at
+  claim if result is some(parsed) { at < parsed.end <= lines.size }
+
+  if (try lines.get(at)).is_only(separator) { return Parsed { functions: [], end: at + 1 } }
+  block = try block_at(lines, at)
+  blocks_from(lines, block.end)?.after(block.functions)
+}
+
+spec fn block_at(lines: [Line], at: Int) -> Parsed? {
+  [kind, count, scale_word, ..] = (try lines.get(at)).words else return none
+  rows = try meaning.counted_rows_under(lines, at, count)
+  scale = try Number.parse(scale_word)
+  if not scale.is_positive() { return none }
+  cells = rows.map(row => meaning.numbers_in(row.words)).map(row => scaled_row(row, scale))
+  functions = try meaning.columns_of(try orbitals_in(kind), cells)
+  Parsed { functions, end: at + 1 + rows.size }
+}
+
+spec fn orbitals_in(kind: Str) -> [Orbital]? {
+  if kind.upper_ascii() == "SP" { return [:s, :p] }
+  if kind.upper_ascii() == "SPD" { return [:s, :p, :d] }
+  [try reading.orbital_named(kind, letters)]
+}
+
+spec fn scaled_row(row: [Number?], scale: Number) -> [Number?] {
+  if row.size == 0 { row } else { [scaled_cell(row[0], scale)] + row[1..] }
+}
+
+spec fn scaled_cell(cell: Number?, scale: Number) -> Number? {
+  try scaled(try Exponent.of(try cell), scale)
 }
 
 pub fn write(sections: [Section]) -> Text {

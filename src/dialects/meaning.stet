@@ -11,6 +11,15 @@ import ./reading { Line }
 // Some functions, and the position of the line after theirs.
 pub spec data Parsed { functions: [Function], end: Int }
 
+// The position after a first line that says just spherical or cartesian, if there is one.
+pub spec fn after_harmonics(lines: [Line]) -> Int {
+  if lines.first() is some(line) and (line.is_only("spherical") or line.is_only("cartesian")) {
+    1
+  } else {
+    0
+  }
+}
+
 // All of the rows that follow the line at `at`.
 pub spec fn rows_under(lines: [Line], at: Int) -> [Line] {
   require 0 <= at < lines.size

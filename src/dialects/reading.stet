@@ -69,6 +69,9 @@ pub fn Lines.skip(edit self, word: Str) -> Bool {
 
 // Reads the next line only if it says just "spherical" or "cartesian".
 pub fn Lines.harmonics(edit self) -> Harmonics? {
+  claim @all == old @all
+  claim if old @position == 0 { @position == meaning.after_harmonics(@all) }
+
   for kind in Harmonics.all {
     if @skip(kind.name) { return kind }
   }
