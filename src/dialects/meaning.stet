@@ -105,6 +105,16 @@ pub spec fn cells_in(row: Row) -> [Number?] {
   [exponent] + row.weights.map(weight => some(weight))
 }
 
+pub proof fn function_of_terms(function: Function, terms: [Primitive]) {
+  require terms.size <= Size.max_items(), function.primitives.size > 0
+  require is_permutation(function.primitives, basis.nonzero(terms))
+  claim function_of(function.orbital, terms.map(term => some(term))) == function
+
+  prove all_of(terms.map(term => some(term))) == some(terms)
+
+  basis.sum_is_unique(function, terms)
+}
+
 pub proof fn columns_of_block(block: Block, functions: [Function]) {
   require functions.size == block.columns.size
   require every column, function in functions {

@@ -5,9 +5,11 @@
 //     s, H, 13.01, 1.962, 0.4446, 0.122
 //     c, 1.3, 0.019685, 0.137977, 0.478148
 //     }
-import ../basis { BasisSet, Function, Harmonics, Primitive }
+import ../basis { BasisSet, Exponent, Function, Harmonics, Orbital, Primitive }
 import ../blocks { Block }
+import ../elements { Element }
 import ../number { Number }
+import ./meaning { Parsed }
 import ./reading { Line, Lines, Refusal }
 import ./writing { Section }
 
@@ -20,12 +22,28 @@ pub fn begins_with(line: Line) -> Bool {
 }
 
 pub fn read(text: Str) -> BasisSet {
-  spread = text.replace("\{", ";\{;").replace("}", ";};")
+  claim if succeeds {
+    meaning.has_no_empty_entry(result) and every element: Element {
+      file_gives(cards_in(with_braces_apart(text)).all, element)
+        == some(meaning.functions_for(result, element))
+    }
+  }
+
+  spread = with_braces_apart(text)
   var cards = cards_in(spread), set = BasisSet()
+  spec all = cards.all
   harmonics = cards.harmonics()
   cards.require_word("basis")
   cards.require_word("\{")
   while not cards.skip("}") {
+    invariant cards.all == all and meaning.has_no_empty_entry(set)
+    invariant every element: Element {
+      file_gives(all, element) == meaning.joined(
+        meaning.functions_for(set, element),
+        blocks_from(all, cards.position, element),
+      )
+    }
+
     header = next_card(edit cards)
     if header.starts_with("ecp") { fail header.core_potential() }
     if header.words.size < 3 {
@@ -40,8 +58,13 @@ pub fn read(text: Str) -> BasisSet {
   basis.with_harmonics(set, harmonics)
 }
 
+// Each brace becomes a card of its own.
+fn with_braces_apart(text: Str) -> Text { text.replace("\{", ";\{;").replace("}", ";};") }
+
 // A card ends at a semicolon, or with its line.
 fn cards_in(text: Str) -> Lines {
+  claim if succeeds { result.position == 0 }
+
   lines = text.lines()
   var cards = List<Line>()
   for index, line in lines {
@@ -61,15 +84,41 @@ fn cards_in(text: Str) -> Lines {
 
 // A card goes on in any that follow it and begin with a number.
 fn next_card(edit cards: Lines) -> Line {
+  claim cards.all == old cards.all
+  claim if succeeds {
+    card_at(cards.all, old cards.position) == Card { line: result, end: cards.position }
+  }
+
   first = cards.next("}")
   Line { number: first.number, words: first.words + cards.rows().flat_map(card => card.words) }
 }
 
 fn read_functions(header: Line, edit cards: Lines) -> List<Function> {
+  require header.words.size >= 3
+  claim cards.all == old cards.all
+  claim if succeeds {
+    block_under(header, cards.all, old cards.position)
+      == Parsed { functions: result, end: cards.position }
+  }
+
+  claim if succeeds { result.size > 0 }
+
   orbital = header.read_orbital(header.words[0], letters)
   exponents = header.words[2..].map(word => header.read_exponent(word))
+  spec cells = meaning.numbers_in(header.words[2..])
+  prove are_cells(cells, exponents)
   var functions = List<Function>(), is_contracted = List.filled(exponents.size, false)
   while cards.peek() is some(next) and next.starts_with("c") {
+    invariant cards.all == old cards.all and is_contracted.size == exponents.size
+    invariant contractions_from(cards.all, old cards.position, orbital, cells)
+      == contractions_from(cards.all, cards.position, orbital, cells)?.after(functions)
+    invariant every index in 0..exponents.size {
+      is_in_range(cards.all, old cards.position, index + 1)
+        == (is_contracted[index] or is_in_range(cards.all, cards.position, index + 1))
+    }
+
+    invariant functions.size > 0 or not is_contracted[0]
+
     card = next_card(edit cards)
     (range, weights) = read_contraction(card, exponents.size)
     terms = List.filled_by(weights.size, at => {
@@ -77,23 +126,43 @@ fn read_functions(header: Line, edit cards: Lines) -> List<Function> {
     })
 
     functions.push(card.nonzero(Function(orbital, terms)))
+    prove terms_for(cells, range.first, meaning.numbers_in(card.words[2..]))
+      == terms.map(term => some(term))
+    proof meaning.function_of_terms(functions[functions.size - 1], terms)
+    prove contraction_in(card, orbital, cells) == functions[functions.size - 1]
     is_contracted[range.first - 1..range.last].fill(true)
   }
 
   // An exponent that's in no range is a function by itself.
+  spec contracted = functions
   for at, exponent in exponents {
+    invariant meaning.joined(
+      contracted,
+      uncontracted(cards.all, old cards.position, orbital, cells[..at]),
+    ) == some(functions)
+    invariant functions.size >= contracted.size and (functions.size > 0 or at == 0)
+
     if not is_contracted[at] {
-      functions.push(Function(orbital, [Primitive { exponent, weight: Number.one() }]))
+      terms = [Primitive { exponent, weight: Number.one() }]
+      functions.push(Function(orbital, terms))
+      proof meaning.function_of_terms(functions[functions.size - 1], terms)
+      prove terms.map(term => some(term)) == [meaning.term_of(cells[at], Number.one())]
     }
   }
 
   functions
 }
 
+spec fn are_cells(cells: [Number?], exponents: [Exponent]) -> Bool {
+  cells.size == exponents.size and every at, exponent in exponents { cells[at] == exponent }
+}
+
 // Positions in a list of exponents, counted from 1.
 data Range { first: Int, last: Int } where 1 <= first <= last
 
 fn parse_range(word: Str) -> Range? {
+  claim if result is some(range) { range_in(word) == (range.first, range.last) }
+
   (first_word, last_word) = word.cut('.')
   first = try first_word.to_int()
   last = try (try last_word).to_int()
@@ -107,6 +176,10 @@ fn read_contraction(card: Line, exponent_count: Size) -> (Range, List<Number>) {
   }
 
   claim if succeeds { result.0.last <= exponent_count }
+  claim if succeeds { range_in(card.words[1]) == (result.0.first, result.0.last) }
+  claim if succeeds {
+    every at, weight in result.1 { Number.parse(card.words[at + 2]) == weight }
+  }
 
   word = card.words.get(1) else fail card.unexpected("a range, as in \"c, 1.3\"")
   range = parse_range(word) else fail card.unexpected("a range, as in \"c, 1.3\"")
@@ -125,6 +198,114 @@ fn read_contraction(card: Line, exponent_count: Size) -> (Range, List<Number>) {
   }
 
   (range, weights)
+}
+
+// The grammar. This is what the file gives the element.
+spec fn file_gives(cards: [Line], element: Element) -> [Function]? {
+  blocks_from(cards, meaning.after_harmonics(cards) + 2, element)
+}
+
+spec fn blocks_from(cards: [Line], at: Int, element: Element) -> [Function]? {
+  decreases cards.size - at
+
+  if (try cards.get(at)).is_only("}") {
+    return if at + 1 == cards.size { [] } else { none }
+  }
+
+  header = try card_at(cards, at)
+  block = try block_under(header.line, cards, header.end)
+  own = if (try elements.with_symbol(try header.line.words.get(1))) == element {
+    block.functions
+  } else {
+    []
+  }
+
+  meaning.joined(own, blocks_from(cards, block.end, element))
+}
+
+// A whole card, and the position after its last part.
+spec data Card { line: Line, end: Int }
+
+spec fn card_at(cards: [Line], at: Int) -> Card? {
+  first = try cards.get(at)
+  rest = meaning.rows_under(cards, at)
+  words = first.words + rest.flat_map(part => part.words)
+  if words.size > Size.max_items() { return none }
+  Card { line: Line { number: first.number, words }, end: at + 1 + rest.size }
+}
+
+spec fn block_under(header: Line, cards: [Line], at: Int) -> Parsed? {
+  claim if result is some(parsed) { at <= parsed.end }
+
+  if header.words.size < 3 { return none }
+  orbital = try reading.orbital_named(header.words[0], letters)
+  exponents = meaning.numbers_in(header.words[2..])
+  contracted = try contractions_from(cards, at, orbital, exponents)
+  functions = try meaning.joined(contracted.functions, uncontracted(cards, at, orbital, exponents))
+  Parsed { functions, end: contracted.end }
+}
+
+spec fn contraction_at(cards: [Line], at: Int) -> Card? {
+  if (try cards.get(at)).starts_with("c") { card_at(cards, at) } else { none }
+}
+
+spec fn contractions_from(
+  cards: [Line],
+  at: Int,
+  orbital: Orbital,
+  exponents: [Number?],
+) -> Parsed? {
+  decreases cards.size - at
+  claim if result is some(parsed) { at <= parsed.end }
+
+  card = contraction_at(cards, at) else return Parsed { functions: [], end: at }
+  function = try contraction_in(card.line, orbital, exponents)
+  contractions_from(cards, card.end, orbital, exponents)?.after([function])
+}
+
+spec fn contraction_in(card: Line, orbital: Orbital, exponents: [Number?]) -> Function? {
+  (first, last) = try range_in(try card.words.get(1))
+  if card.words.size - 2 != last - first + 1 { return none }
+  meaning.function_of(orbital, terms_for(exponents, first, meaning.numbers_in(card.words[2..])))
+}
+
+spec fn terms_for(exponents: [Number?], first: Int, weights: [Number?]) -> [Primitive?] {
+  range_list(0, weights.size)
+    .map(at => meaning.term_of(try exponents.get(first - 1 + at), weights[at]))
+}
+
+spec fn range_in(word: [u8]) -> (Int, Int)? {
+  (first, last) = word.cut('.')
+  (try parsed_int(first), try parsed_int(try last))
+}
+
+// Each exponent that's in no range of the `c` cards from `at` on, with weight 1.
+spec fn uncontracted(
+  cards: [Line],
+  at: Int,
+  orbital: Orbital,
+  exponents: [Number?],
+) -> [Function]? {
+  decreases exponents.size
+
+  if exponents.size == 0 { return [] }
+  earlier = try uncontracted(cards, at, orbital, exponents[..exponents.size - 1])
+  if is_in_range(cards, at, exponents.size) { return earlier }
+  earlier + [
+    try meaning.function_of(orbital, [
+      meaning.term_of(exponents[exponents.size - 1], Number.one()),
+    ]),
+  ]
+}
+
+spec fn is_in_range(cards: [Line], at: Int, position: Int) -> Bool {
+  decreases cards.size - at
+
+  card = contraction_at(cards, at) else return false
+  (card.line.words.size > 1
+      and range_in(card.line.words[1]) is some((first, last))
+      and first <= position <= last)
+    or is_in_range(cards, card.end, position)
 }
 
 pub fn write(sections: [Section], harmonics: Harmonics?) -> Text {

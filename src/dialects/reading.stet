@@ -134,6 +134,8 @@ pub fn Line.read_number(self, word: Str) -> Number {
 }
 
 pub fn Line.read_exponent(self, word: Str) -> Exponent {
+  claim if succeeds { Number.parse(word) == result }
+
   Exponent.of(@read_number(word)) else fail @refusal("the exponent {word} isn't positive")
 }
 
