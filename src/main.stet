@@ -10,6 +10,14 @@ import ./elements { ElementList }
 import ./layout { Layout }
 import ./mix { MixError, Request }
 
+// There's one way to write a file. It comes after the read-back check, and the check that it isn't
+// an input.
+claim never uses files except [files.read, io.save_or_print]
+
+claim before io.save_or_print(_, _) {
+  dialect.write returned _ and Output.refuse_overwriting returned _
+}
+
 // Converts, mixes and compares basis sets. An input's dialect is recognized from its contents.
 type Command =
   // write a set in another dialect or layout
@@ -87,10 +95,22 @@ fn Output.style(self) -> Style {
 }
 
 fn Output.refuse_overwriting(self, inputs: [cli.FileOrDash]) {
+  claim if succeeds and @out is some(out) {
+    every input in inputs {
+      if input.path() is some(path) { io.is_same_file(out.path(), path) returned false }
+    }
+  }
+
   for input in inputs {
     if @out is some(out) and input.path() is some(path) and io.is_same_file(out.path(), path) {
       fail Trouble { message: "the output would overwrite the input {input.text()}" }
     }
+  }
+}
+
+spec fn is_protected(file: cli.FileOrDash) -> Bool {
+  any Output.refuse_overwriting(_, inputs) returned _ {
+    any input in inputs { identical(input, file) }
   }
 }
 
@@ -119,11 +139,15 @@ fn Output.write(self, take given: BasisSet) {
 }
 
 fn convert_file(file: cli.FileOrDash, selection: Selection, output: Output) {
+  claim before read_set(input) { is_protected(input) }
+
   output.refuse_overwriting([file])
   output.write(selection.read(file))
 }
 
 fn mix_files(options: Mix, output: Output) {
+  claim before read_set(input) { is_protected(input) }
+
   files = options.parts.map(part => part.1)
   var inputs = copy files
   if options.fallback is some(spare) { inputs.push(spare) }

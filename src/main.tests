@@ -79,6 +79,15 @@ test "the output can't be an input" with scenarios {
   })
 }
 
+test "a mix's output can't be any of its inputs" with scenarios {
+  (file, contents) = each(("pople", pople), ("dunning", dunning), ("pair", pair.bytes))
+  with_tool(() => {
+    expect run_command("mix -t H=pople -t O=dunning --fallback pair --to nwchem -o {file}")
+      == refused("the output would overwrite the input {file}")
+    expect read_file(file) == contents.utf8()
+  })
+}
+
 test "whatever fails, the output file is the old one or the new one" with scenarios {
   with_tool(() => check_all_or_nothing("convert pople --to gaussian -o old"))
 }
