@@ -11,6 +11,9 @@ test "every element is found by its symbol and its name, in any case" {
 }
 
 expect with_name("Aluminum") == :aluminium
+expect with_name("Cesium") == :caesium
+expect with_name("SULPHUR") == :sulfur
+expect with_name("PHOSPHOROUS") == :phosphorus
 expect with_symbol("Xx") is none
 
 expect parse_list("o,H") == [:oxygen, :hydrogen]

@@ -33,6 +33,8 @@ test "a wrong count or row number is refused" {
 
 test "a bad section is refused" {
   expect refusal("NEON\nS 1\n1 1 1\n") == "4: the file ends without $END"
+  expect refusal("NEON\nS 1 1.00\n1 1 1\n$END")
+    == "3: expected a block, as in \"S 3\", but found \"S 1 1.00\""
   expect refusal("NEON\n$END") == "2: Ne has no functions"
   expect refusal("KRYPTONITE\n$END")
     == "2: expected an element's name, as in HYDROGEN, but found \"KRYPTONITE\""

@@ -45,6 +45,8 @@ test "what can't be converted in full is refused" {
     == "2: expected a block, as in \"H S\", or END, but found \"H library sto-3g\""
   expect refusal("basis\nH S\n1 1\nend\nbasis\n")
     == "5: expected nothing after END, but found \"basis\""
+  expect refusal("ECP\nI nelec 28\nend\n").starts_with("1: effective core potentials")
+  expect refusal("cartesian\nbasis\nH S\n1 1\nend") == "1: expected BASIS, but found \"cartesian\""
   expect refusal("basis\nI S\n1 1\nend\nECP\n").starts_with("5: effective core potentials")
 }
 

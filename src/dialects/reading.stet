@@ -29,7 +29,7 @@ const starts_number = ascii_set("0123456789.+-")
 // A row begins with a number. So does a Turbomole header, such as "3 s", but a letter follows that.
 pub fn Line.is_row(self) -> Bool {
   is_header = @words.get(1) is some(second) and second.size == 1 and second[0].is_letter()
-  starts_number.has(@words[0][0]) and not is_header
+  @words[0].get(0) is some(first) and starts_number.has(first) and not is_header
 }
 
 // The lines of a file, and how many of them have been read.

@@ -36,6 +36,7 @@ test "a bad section is refused" {
   expect refusal("1 s\n1 1\n") == "6: the file ends without *"
   expect refusal("1 s\n1 1\n*\n") == "7: the file ends without $end"
   expect refusal("1 s\n1 1\n*\nh other\n*\n1 s\n1 1\n*\n$end") == "8: H is defined twice"
+  expect refusal("1 s\n1 1\n*\nhe name\n1 s\n1 1\n*\n$end") == "9: expected *, but found \"1 s\""
   expect refusal("1 s\n1 1\n*\n$ecp\n").starts_with("8: effective core potentials")
 }
 
