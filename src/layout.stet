@@ -68,7 +68,6 @@ fn grouped(functions: [Function], layout: Layout) -> List<List<Function>> {
   }
 
   ordered = functions.sorted_by(function => Int(function.orbital))
-  prove is_by_type(ordered)
   match layout {
     :separate => ordered.map(function => [function])
     :sp => pair_s_with_p(ordered)

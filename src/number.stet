@@ -22,11 +22,10 @@ pub spec fn Number.value(self) -> Value {
 pub proof fn equal_by_value(a: Number, b: Number) {
   claim (a == b) == a.value().equals(b.value())
 
-  if not a.is_zero() { value.trimmed_digits(a.digits) }
-  if not b.is_zero() { value.trimmed_digits(b.digits) }
   if a.value().equals(b.value()) and not a.is_zero() and not b.is_zero() {
     shift = b.value().scale - a.value().scale
-    prove a.is_negative == b.is_negative
+
+    // Either one may have the finer scale.
     if shift >= 0 {
       value.trimmed_is_unique(a.digits, b.digits, shift)
     } else {
@@ -35,11 +34,10 @@ pub proof fn equal_by_value(a: Number, b: Number) {
   }
 }
 
+// These two tests agree with arithmetic.
 pub proof fn sign_by_value(number: Number) {
   claim number.is_zero() == (number.value().units == 0)
   claim number.is_positive() == (number.value().units > 0)
-
-  if not number.is_zero() { value.trimmed_digits(number.digits) }
 }
 
 // The fields are compared in order, which sorts positive numbers by value. Other numbers get an
@@ -112,9 +110,6 @@ pub fn Number.times(self, other: Number) -> Number? {
   claim if result is some(product) { product.value().equals(@value().times(other.value())) }
 
   digits = @integer().mul(other.integer()).decimal()
-  proof decimal_back(value_of_digits(@digits, 10) * value_of_digits(other.digits, 10))
-  prove value.from_digits(@is_negative != other.is_negative, digits, @scale() + other.scale())
-    == @value().times(other.value())
   from_integer(@is_negative != other.is_negative, digits, @scale() + other.scale())
 }
 
@@ -136,20 +131,12 @@ Number is Shown {
 
     sign = if @is_negative { "-" } else { "" }
     power = Int(@power)
-    spec magnitude = value.from_digits(false, @digits, @value().scale)
     match power {
-      0..=9 => {
-        body = with_point(@digits, power + 1)
-        proof value.spelled_by_parts(@is_negative, body, power + 1, magnitude, [], 0)
-        sign + body
-      }
+      0..=9 => sign + with_point(@digits, power + 1)
       -6..=-1 => {
         padded = "0".repeat(-power) + @digits
-        prove every at in 0..-power { padded[at] == '0' }
         proof value.leading_zeros(padded, -power)
-        body = with_point(padded, 1)
-        proof value.spelled_by_parts(@is_negative, body, 1, magnitude, [], 0)
-        sign + body
+        sign + with_point(padded, 1)
       }
       else => {
         body = with_point(@digits, 1)
@@ -189,13 +176,11 @@ fn with_point(digits: Str, whole_size: Int) -> Text {
   padded = digits.pad_end(whole_size + 1, '0')
   proof value.trailing_zeros(padded, digits.size)
   prove value.are_digits(padded)
-  prove padded.bytes[..whole_size] + padded.bytes[whole_size..] == padded.bytes
   "{padded[..whole_size]}.{padded[whole_size..]}"
 }
 
 fn power_suffix(power: Int) -> Text {
   claim result.size > 0 and result[0] == 'E' and parsed_int(result.bytes[1..]) == power
 
-  proof int_reads_back(power.abs(), 2)
   "E{if power < 0 { "-" } else { "+" }}{power.abs().zero_pad(2)}"
 }

@@ -54,7 +54,6 @@ fn read_blocks(edit lines: Lines) -> List<Function> {
 
   var functions = List<Function>()
   while lines.peek() is some(line) and line.words.size > 1 {
-    invariant lines.all == old lines.all
     invariant blocks_from(lines.all, old lines.position)
       == blocks_from(lines.all, lines.position)?.after(functions)
 
@@ -87,8 +86,6 @@ fn without_row_numbers(lines: [Line]) -> List<Line> {
 
   var rows = List<Line>()
   for index, line in lines {
-    invariant rows.size == index and every at in 0..index { rows[at].words == lines[at].words[1..] }
-
     if line.words[0].to_int() != index + 1 or line.words.size == 1 {
       fail line.unexpected("row number {index + 1} and its values")
     }

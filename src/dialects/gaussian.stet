@@ -53,7 +53,6 @@ fn add_elements(edit set: BasisSet, header: Line, named: [Element], functions: [
 
   for at, element in named {
     invariant meaning.has_no_empty_entry(set) and is_shared(old set, set, named[..at], functions)
-    invariant every done in named[..at] { set.has(done) }
 
     reading.add_element(edit set, header, element, functions)
   }
@@ -91,7 +90,6 @@ fn read_blocks(edit lines: Lines) -> List<Function> {
 
   var functions = List<Function>()
   while not lines.skip(separator) {
-    invariant lines.all == old lines.all
     invariant blocks_from(lines.all, old lines.position)
       == blocks_from(lines.all, lines.position)?.after(functions)
 
@@ -149,10 +147,6 @@ fn scale_block(header: Line, block: Block, scale: Number) -> Block {
     Row { exponent, weights: row.weights }
   })
 
-  prove every at in 0..rows.size {
-    meaning.cells_in(rows[at]) == scaled_row(meaning.cells_in(block.rows[at]), scale)
-  }
-
   Block { columns: block.columns, rows }
 }
 
@@ -166,6 +160,8 @@ fn scaled(exponent: Exponent, scale: Number) -> Exponent? {
   square = try scale.times(scale)
   product = try exponent.times(square)
   spec exact_square = scale.value().times(scale.value())
+
+  // `square` is the exact square, though perhaps at another scale.
   proof value.equal_factors(square.value(), exact_square, exponent.value())
   proof value.equals_is_transitive(
     product.value(),

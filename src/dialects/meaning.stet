@@ -110,8 +110,6 @@ pub proof fn function_of_terms(function: Function, terms: [Primitive]) {
   require is_permutation(function.primitives, basis.nonzero(terms))
   claim function_of(function.orbital, terms.map(term => some(term))) == function
 
-  prove all_of(terms.map(term => some(term))) == some(terms)
-
   basis.sum_is_unique(function, terms)
 }
 

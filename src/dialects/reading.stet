@@ -99,8 +99,6 @@ pub fn Lines.rows(edit self) -> List<Line> {
 
   var rows = List<Line>()
   while @peek() is some(line) and line.is_row() {
-    invariant rows == @all[old @position..@position] and every row in rows { row.is_row() }
-
     rows.push(line)
     @position += 1
   }
@@ -182,7 +180,6 @@ fn Line.read_row(self, width: Size) -> Row {
   }
 
   prove every at in 1..@words.size { Number.parse(@words[at]) == row.weights[at - 1] }
-  prove every at in 0..@words.size { meaning.cells_in(row)[at] == meaning.numbers_in(@words)[at] }
   row
 }
 

@@ -65,7 +65,6 @@ fn read_blocks(edit lines: Lines) -> List<Function> {
 
   var functions = List<Function>()
   while not lines.skip("*") {
-    invariant lines.all == old lines.all
     invariant blocks_from(lines.all, old lines.position)
       == blocks_from(lines.all, lines.position)?.after(functions)
 

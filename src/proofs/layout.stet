@@ -49,9 +49,6 @@ proof fn runs_are_types(ordered: [Function]) {
     rest = ordered[runs[0].size..]
     prove runs[0] == ordered[..runs[0].size]
     prove runs[1..] == rest.chunks_by(function => function.orbital)
-    prove every function in runs[0] { function.orbital == ordered[0].orbital }
-    prove if rest.size > 0 { rest[0].orbital != ordered[0].orbital }
     runs_are_types(rest)
-    prove every at in 1..runs.size { Int(runs[0][0].orbital) < Int(runs[at][0].orbital) }
   }
 }

@@ -9,21 +9,16 @@ pub spec fn is_trimmed(digits: [u8]) -> Bool {
 pub proof fn trimmed_digits(digits: [u8]) {
   require is_trimmed(digits), digits.size > 0
   claim value_of_digits(digits, 10) > 0 and value_of_digits(digits, 10) % 10 != 0
-
-  one_decimal(digits)
 }
 
-// At a finer scale, the other's units would end in a zero.
+// Two such strings of digits can't differ by just a power of ten.
 pub proof fn trimmed_is_unique(a: [u8], b: [u8], shift: Int) {
   require is_trimmed(a), is_trimmed(b), a.size > 0, b.size > 0, shift >= 0
   require value_of_digits(a, 10) == value_of_digits(b, 10) * 10.power(shift)
   claim shift == 0 and a == b
 
+  // Any shift would make the first a multiple of ten, which this rules out.
   trimmed_digits(a)
-  if shift > 0 {
-    prove value_of_digits(a, 10) == 10 * (value_of_digits(b, 10) * 10.power(shift - 1))
-  }
-
   one_decimal(a)
   one_decimal(b)
 }
@@ -80,10 +75,6 @@ pub proof fn spelled_by_parts(
     }.equals(exact)
 
   digits = body[..point] + body[point + 1..]
-  prove every at in 0..point { body[at] == digits[at] }
-  prove every at in point + 1..body.size { body[at] == digits[at - 1] }
-  prove every c in body { c == '.' or '0' <= c <= '9' }
-  prove every c in mantissa { c is not 'E' | 'e' | 'D' | 'd' }
   word = mantissa + suffix
   prove word.find_where(c => c is 'E' | 'e' | 'D' | 'd')
     == if suffix.size == 0 { none } else { some(mantissa.size) }
@@ -99,6 +90,8 @@ pub proof fn equals_is_transitive(a: Value, b: Value, c: Value) {
   claim a.equals(c)
 
   finest = min(a.scale, min(b.scale, c.scale))
+
+  // At the finest of the three scales, they all have the same units.
   equals_at(a, b, finest)
   equals_at(b, c, finest)
   equals_at(a, c, finest)
@@ -112,8 +105,6 @@ pub proof fn equals_at(a: Value, b: Value, scale: Int) {
   finer = min(a.scale, b.scale)
   power_of_sum(10, a.scale - finer, finer - scale)
   power_of_sum(10, b.scale - finer, finer - scale)
-  prove a.units_at(scale) == a.units_at(finer) * 10.power(finer - scale)
-  prove b.units_at(scale) == b.units_at(finer) * 10.power(finer - scale)
 }
 
 pub proof fn equal_factors(a: Value, b: Value, factor: Value) {
@@ -121,6 +112,5 @@ pub proof fn equal_factors(a: Value, b: Value, factor: Value) {
   claim factor.times(a).equals(factor.times(b))
 
   finer = min(a.scale, b.scale)
-  prove factor.times(a).units_at(factor.scale + finer) == factor.units * a.units_at(finer)
   prove factor.times(b).units_at(factor.scale + finer) == factor.units * b.units_at(finer)
 }
