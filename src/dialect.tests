@@ -86,6 +86,30 @@ test "a file that's cut short inside a section is refused" {
   }
 }
 
+// The readers' claims start from a file's lines and words, so these two cover finding those.
+test "comments, blank lines, tabs and CR LF change nothing" {
+  ending = each("\r\n", "\n\n \t\n", "COMMENT 9 9\n", "\nCOMMENT9 9; 9\n")
+  space = each(" ", "\t", " \t ")
+  for style in every_style() {
+    comment = if style.dialect is :nwchem | :turbomole { "#" } else { "!" }
+    text = write(small_set(), style).replace(" ", space)
+    expect read(text.replace("\n", ending.replace("COMMENT", comment))) == small_set()
+  }
+}
+
+test "a row that's lost or repeated is refused wherever rows are counted" {
+  for style in every_style().filter(style => style.dialect is not :nwchem | :molpro) {
+    text = write(small_set(), style)
+    lines = text.lines()
+    rows = List.filled_by(lines.size, at => at).filter(at => lines[at].count(".") > 1)
+    expect rows.size >= 6
+    for at in rows {
+      expect read((lines[..at] + lines[at + 1..]).join("\n")) fails Refusal { .. }
+      expect read((lines[..=at] + lines[at..]).join("\n")) fails Refusal { .. }
+    }
+  }
+}
+
 test "a refusal quotes only the start of a long line" {
   expect refusal_from(() => read("é".repeat(1000))).ends_with("found \"{"é".repeat(80)}...\"")
 }
