@@ -28,6 +28,9 @@
    out.
 6. A run that fails leaves no half-written output file, and no run overwrites a file that I
    named as an input.
+7. An output in a dialect that can say spherical or cartesian never loses that word, and says it
+   only if an input or `--harmonics` did.
+8. A run whose output was lost never exits with 0 or 1.
 
 ## Other rules
 - A Gaussian scale factor is multiplied into its exponents exactly, as its square, and 1.00 is

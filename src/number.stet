@@ -63,7 +63,7 @@ pub fn Number.parse(word: Str) -> Number? {
     value.spelled(word) is some(exact) and number.value().equals(exact)
   }
 
-  // It refuses no number whose digits all stand for powers of ten within two billion.
+  // It refuses no number whose power of ten is clear of two billion by the word's length.
   claim if value.spelled(word) is some(exact) and is_in_range(exact.scale, word.size) {
     result is not none
   }
