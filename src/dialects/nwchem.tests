@@ -29,6 +29,20 @@ test "the opening line may have a name and options" {
   expect read("{opening}\nH S\n1 1\nend").size == 1
 }
 
+test "spherical or cartesian counts before the set's name too" {
+  expect read("BASIS CARTESIAN \"ao basis\" PRINT\nO D\n1 1\nend")[:oxygen].harmonics == :cartesian
+}
+
+test "an opening line that may hide an option is refused" {
+  (opening, message) = each(
+    ("basis rel \"ao basis\"", "the option \"rel\" isn't supported"),
+    ("basis cartesian;", "the option \"cartesian;\" isn't supported"),
+    ("basis \"#2\" cartesian", "the set's name needs one pair of quotes, with no # inside"),
+    ("basis spherical cartesian", "the set can't be both spherical and cartesian"),
+  )
+  expect refusal("{opening}\nO D\n1 1\nend") == "1: {message}"
+}
+
 test "rows of different lengths are refused" {
   expect refusal("basis\nH S\n2 1 0\n1 1\nend")
     == "4: expected an exponent and 2 weights, but found \"1 1\""
