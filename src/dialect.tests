@@ -67,6 +67,21 @@ test "spherical or cartesian survives just where the dialect can say it" {
   }
 }
 
+// Outside a name or a comment, a reader may refuse that word, but may never pass over it.
+test "spherical or cartesian is kept or refused, wherever it's put in a file" {
+  // Any word beside a Turbomole element is its set's name.
+  style = each(every_style().filter(style => style.dialect is not :turbomole))
+  kind = each(Harmonics.all)
+  word = "{kind.name}{each(" ", "\n", ";", ";\n", "\\\n")}"
+  text = write(small_set(), style)
+  for at in 0..=text.size {
+    is_between_words = at == 0 or text[at - 1].is_space()
+    if not is_between_words or text[..at].count("\"") == 1 { continue }
+    set = read("{text[..at]}{word}{text[at..]}") catch Refusal(_) { continue }
+    expect set == basis.with_harmonics(small_set(), kind)
+  }
+}
+
 test "a file that isn't a basis set is refused" {
   expect refusal_from(() => read("! Only a comment\n")) == "1: the file ends without a basis set"
   expect refusal_from(() => read("****\n")) == "1: the file defines no elements"

@@ -1,3 +1,4 @@
+import ../basis { Harmonics }
 import ../dialect { Style }
 import ../samples { contents, functions, refusal_from, small_set }
 
@@ -41,6 +42,25 @@ test "an opening line that may hide an option is refused" {
     ("basis spherical cartesian", "the set can't be both spherical and cartesian"),
   )
   expect refusal("{opening}\nO D\n1 1\nend") == "1: {message}"
+}
+
+table OpeningPart | words: Str {
+  spherical       | "SPHERICAL"
+  cartesian       | "cartesian"
+  print           | "Print"
+  rel             | "rel"
+  quoted_name     | "\"not rel or cartesian\""
+}
+
+test "every option on the opening line counts, in any order" {
+  parts = List.filled_by(each(0..=4), _ => each(OpeningPart.all))
+  text = "basis {parts.map(part => part.words).join(" ")}\nO D\n1 1\nend"
+  said = Harmonics.all.filter(kind => parts.any(part => part.name == kind.name))
+  if parts.has(:rel) or said.size > 1 or parts.count(part => part is :quoted_name) > 1 {
+    expect refusal(text).starts_with("1: ")
+  } else {
+    expect read(text)[:oxygen].harmonics == said.first()
+  }
 }
 
 test "rows of different lengths are refused" {
