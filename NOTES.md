@@ -44,6 +44,8 @@
 - Comments aren't copied to the output.
 - A file holds one set. A second NWChem BASIS section is refused, and so is a reference to a
   library.
+- NWChem's BASIS line is refused if it says both spherical and cartesian, has REL or an unknown
+  option, or has a quote that isn't closed. A first word that isn't an option is the set's name.
 - A GAMESS file is a $DATA group of element names and blocks, as libraries export it, with no title
   or coordinates. Its rows have to be numbered in order.
 - An element with two sections in a Gaussian, GAMESS or Turbomole file is refused. In the other

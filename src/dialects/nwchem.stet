@@ -47,23 +47,42 @@ pub fn read(text: Str) -> BasisSet {
 // These options don't change what the functions are.
 const harmless_options: List<Text> = ["print", "noprint", "segment", "nosegment"]
 
-// The set's name is optional, and needs quotes only if it has spaces.
 fn read_opening(line: Line) -> Harmonics? {
   if line.starts_with("ecp") { fail line.core_potential() }
   if not line.starts_with("basis") { fail line.unexpected("BASIS") }
-  rest = line.words[1..].join(" ").lower_ascii()
-  (_, after_name) = rest.cut_last('"')
   var harmonics: Harmonics? = none
-  for index, option in (after_name else rest).words().list() {
-    is_name = index == 0 and after_name is none and option != "rel"
+  for option in options_in(line) {
     if Harmonics.from_name(option) is some(kind) {
+      if harmonics is some(earlier) and earlier != kind {
+        fail line.refusal("the set can't be both spherical and cartesian")
+      }
+
       harmonics = kind
-    } else if not is_name and not harmless_options.has(option) {
+    } else if not harmless_options.has(option) {
       fail line.refusal("the option \"{option}\" isn't supported")
     }
   }
 
   harmonics
+}
+
+// Returns every word after BASIS but the set's name, if it has one. A name in quotes may be
+// anywhere, and any other has to come first.
+fn options_in(opening: Line) -> List<Text> {
+  rest = opening.words[1..].join(" ").lower_ascii()
+  match rest.split('"').list() {
+    [before, _name, after] => "{before} {after}".words().map(word => "{word}")
+    [unquoted] => {
+      words = unquoted.words().map(word => "{word}")
+      if words.first() is some(first) and can_be_name(first) { words[1..] } else { words }
+    }
+    else => fail opening.refusal("the set's name needs one pair of quotes, with no # inside")
+  }
+}
+
+// To NWChem a semicolon ends a line and a backslash continues it, so either may follow an option.
+fn can_be_name(word: Str) -> Bool {
+  Harmonics.from_name(word) is none and word != "rel" and not word.has(';') and not word.has('\\')
 }
 
 // The first row decides how many columns the block has.
