@@ -30,6 +30,15 @@ expect_exit 2 "$PROGRAM" convert pople --to gaussian -o link
 expect_text err 'would overwrite the input'
 diff "$examples/6-31g.gbs" pople
 
+# That includes standard input.
+for command in 'convert - -e H' 'mix -t H=-' 'mix -t H=combined --fallback -'; do
+  expect_exit 2 "$PROGRAM" $command --to gaussian -o pople < pople
+  echo 'basis: the output would overwrite standard input' | diff - err
+  diff "$examples/6-31g.gbs" pople
+done
+expect_exit 0 "$PROGRAM" convert - --to gaussian -o again < pople
+diff combined again
+
 expect_exit 0 "$PROGRAM" --help
 expect_text out usage
 
