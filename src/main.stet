@@ -14,8 +14,11 @@ import ./mix { MixError, Request }
 // an input.
 claim never uses files except [files.read, io.save_or_print]
 
-claim before io.save_or_print(_, _) {
-  dialect.write returned _ and Output.refuse_overwriting returned _
+claim before io.save_or_print(target, _) {
+  dialect.write returned _
+    and any Output.refuse_overwriting(checked, _) returned _ {
+      identical(checked.out?.path(), target)
+    }
 }
 
 // Converts, mixes and compares basis sets. An input's dialect is recognized from its contents.
@@ -65,6 +68,9 @@ fn name_of(file: cli.FileOrDash) -> Text {
   if file.file() is none { "standard input" } else { file.text() }
 }
 
+// Standard input may be a file too, as in `< FILE`.
+fn path_of(file: cli.FileOrDash) -> Path { file.path() else "/dev/stdin" }
+
 fn read_set(file: cli.FileOrDash) -> BasisSet {
   bytes = io.reader_or_stdin(file.path()).read_all()
 
@@ -97,7 +103,8 @@ fn Output.style(self) -> Style {
 fn Output.refuse_overwriting(self, inputs: [cli.FileOrDash]) {
   claim if succeeds and @out is some(out) {
     every input in inputs {
-      if input.path() is some(path) { io.is_same_file(out.path(), path) returned false }
+      io.is_same_file(out.path(), path_of(input)) returned false
+        or input.file() is none and Terminal.is_terminal(:input) returned true
     }
   }
 
