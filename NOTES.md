@@ -26,8 +26,8 @@
    from another set unless I asked for that.
 5. Two files are called the same exactly when they define the same functions, however they are laid
    out.
-6. A run that fails leaves no half-written output file, and no run overwrites a file that I
-   named as an input.
+6. A run that fails leaves no half-written output file, and `--out` never overwrites an input,
+   even one that's given as `- < FILE`.
 7. An output in a dialect that can say spherical or cartesian never loses that word, and says it
    only if an input or `--harmonics` did.
 8. A run whose output was lost never exits with 0 or 1.

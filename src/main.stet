@@ -108,9 +108,13 @@ fn Output.refuse_overwriting(self, inputs: [cli.FileOrDash]) {
     }
   }
 
+  out = @out else return
   for input in inputs {
-    if @out is some(out) and input.path() is some(path) and io.is_same_file(out.path(), path) {
-      fail Trouble { message: "the output would overwrite the input {input.text()}" }
+    // Someone may type a set at the terminal that shows the output.
+    if input.file() is none and Terminal.is_terminal(:input) { continue }
+    if io.is_same_file(out.path(), path_of(input)) {
+      named = if input.file() is none { "standard input" } else { "the input {input.text()}" }
+      fail Trouble { message: "the output would overwrite {named}" }
     }
   }
 }
