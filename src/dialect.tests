@@ -112,6 +112,12 @@ test "comments, blank lines, tabs and CR LF change nothing" {
   }
 }
 
+test "a CR by itself ends a row or a comment" {
+  expect read("basis\nH S\n3 1\r2 1\nend") == set_of([(:hydrogen, ["s 3:1 2:1"])])
+  expect read("H 0\nS 1 1.00\n1 1\n****\n! From an old Mac\rC 0\rS 1 1.00\r2 1\r****\r")
+    == set_of([(:hydrogen, ["s 1:1"]), (:carbon, ["s 2:1"])])
+}
+
 test "a row that's lost or repeated is refused wherever rows are counted" {
   for style in every_style().filter(style => style.dialect is not :nwchem | :molpro) {
     text = write(small_set(), style)
