@@ -101,7 +101,7 @@ test "a file that's cut short inside a section is refused" {
   }
 }
 
-// The readers' claims start from a file's lines and words, so these two cover finding those.
+// The readers' claims start from a file's lines and words, so these tests cover finding those.
 test "comments, blank lines, tabs and CR LF change nothing" {
   ending = each("\r\n", "\n\n \t\n", "COMMENT 9 9\n", "\nCOMMENT9 9; 9\n")
   space = each(" ", "\t", " \t ")
@@ -109,6 +109,29 @@ test "comments, blank lines, tabs and CR LF change nothing" {
     comment = if style.dialect is :nwchem | :turbomole { "#" } else { "!" }
     text = write(small_set(), style).replace(" ", space)
     expect read(text.replace("\n", ending.replace("COMMENT", comment))) == small_set()
+  }
+}
+
+table LineEnding | characters: Str {
+  lf             | "\n"
+  cr_lf          | "\r\n"
+  cr             | "\r"
+}
+
+test "each line may end in its own way, with or without a comment" (
+  first: (LineEnding, Bool),
+  rest: List<(LineEnding, Bool)>,
+) {
+  endings = [first] + rest
+  for style in every_style() {
+    comment = if style.dialect is :nwchem | :turbomole { "# 9 9" } else { "! 9 9" }
+    var text = ""
+    for at, line in write(small_set(), style).lines() {
+      (ending, has_comment) = endings[at % endings.size]
+      text.add("{line}{if has_comment { comment } else { "" }}{ending.characters}")
+    }
+
+    expect read(text) == small_set()
   }
 }
 
