@@ -41,6 +41,7 @@
 - Numbers are written in one form, without trailing zeros, so `0.1300D+02` becomes `13.0`.
 - Blocks are written in order of orbital type, with the largest exponent first. Elements keep their
   order.
+- A line may end with LF, CR LF or CR, even in one file.
 - Comments aren't copied to the output.
 - A file holds one set. A second NWChem BASIS section is refused, and so is a reference to a
   library.

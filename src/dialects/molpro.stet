@@ -65,7 +65,7 @@ fn with_braces_apart(text: Str) -> Text { text.replace("\{", ";\{;").replace("}"
 fn cards_in(text: Str) -> Lines {
   claim if succeeds { result.position == 0 }
 
-  lines = text.lines()
+  lines = reading.split_lines(text)
   var cards = List<Line>()
   for index, line in lines {
     for card in line.cut('!').0.split(';') {

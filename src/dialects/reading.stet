@@ -32,12 +32,17 @@ pub fn Line.is_row(self) -> Bool {
   @words[0].get(0) is some(first) and starts_number.has(first) and not is_header
 }
 
+// A line ends with LF, CR LF or a CR by itself, and one file may have all three.
+pub fn split_lines(text: Str) -> List<Str> {
+  text.lines().flat_map(line => line.split('\r').list())
+}
+
 // The lines of a file, and how many of them have been read.
 pub type Lines { pub readonly all: List<Line>, pub readonly position: Size = 0, last_number: Int }
   claim @position <= @all.size
 
 pub fn Lines.new(text: Str, comment: AsciiSet) -> Lines {
-  raw_lines = text.lines()
+  raw_lines = split_lines(text)
   var all = List<Line>()
   for index, raw in raw_lines {
     words = raw.cut_in(comment).0.words().list()
