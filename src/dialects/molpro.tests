@@ -45,6 +45,10 @@ test "a bad card is refused" {
   expect refusal("ECP,I,28,3\n}").starts_with("2: effective core potentials")
 }
 
+test "an empty field is refused where a card goes on in the next line" {
+  expect refusal("s,H,3,2,1\nc,1.2,0.5,\n,0.25\n}") == "4: there's no value between two commas"
+}
+
 test "writes a range for every function" {
   expect dialect.write(small_set(), Style { dialect: :molpro, layout: :general }) == """
     basis=\{
