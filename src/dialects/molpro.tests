@@ -49,6 +49,17 @@ test "an empty field is refused where a card goes on in the next line" {
   expect refusal("s,H,3,2,1\nc,1.2,0.5,\n,0.25\n}") == "4: there's no value between two commas"
 }
 
+test "however a list is spaced or continued, one comma is accepted and two are refused" {
+  gap = List.filled_by(each(0..=4), _ => each(",", " ", "=", ";", "\n", "! a,\n")).join("")
+  text = each("basis=\{s,H,3 GAP2;c,1.2,0.5,0.25}", "basis=\{s,H,3,2;c,1.2,0.5 GAP0.25}")
+    .replace("GAP", gap)
+  if gap.replace("! a,", "").count(",") > 1 {
+    expect refusal_from(() => read(text)).ends_with("there's no value between two commas")
+  } else {
+    expect contents(read(text)) == [("H", functions(["s 3:0.5 2:0.25"]))]
+  }
+}
+
 test "writes a range for every function" {
   expect dialect.write(small_set(), Style { dialect: :molpro, layout: :general }) == """
     basis=\{
