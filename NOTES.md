@@ -53,7 +53,7 @@
   dialects each block names its element, and they add up.
 - A set's name isn't read from the input. Turbomole output says `custom` unless `--name` is given.
 - In a Molpro file, an exponent that's in no `c` card's range is a function by itself, with weight
-  1.
+  1. Two commas with no value between them are refused, even on different lines.
 - An element that two `--take` options name is refused. Each element taken from `--fallback` is
   reported on standard error.
 - An element that `--elements` lists has to be in each input, even for `compare`.

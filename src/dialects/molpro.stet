@@ -14,6 +14,7 @@ import ./reading { Line, Lines, Refusal }
 import ./writing { Section }
 
 const letters = "spdfghik"
+const spacing = ascii_set("= \t")
 const separators = ascii_set(",= \t")
 
 pub fn begins_with(line: Line) -> Bool {
@@ -66,14 +67,17 @@ fn cards_in(text: Str) -> Lines {
   claim if succeeds { result.position == 0 }
 
   lines = reading.split_lines(text)
-  var cards = List<Line>()
+  var cards = List<Line>(), is_after_comma = false
   for index, line in lines {
     for card in line.cut('!').0.split(';') {
-      // To Molpro an empty field is a value, so skipping it would shift the ones after it.
-      if card.words().list().join("").contains(",,") {
+      // To Molpro an empty field is a value, so skipping it would shift the ones after it. A list
+      // may go on in the next card, so the first of the two commas may be in an earlier one.
+      packed = card.split_in(spacing).list().join("")
+      if packed.contains(",,") or is_after_comma and packed.starts_with(",") {
         fail Refusal { line_number: index + 1, message: "there's no value between two commas" }
       }
 
+      if not packed.is_empty() { is_after_comma = packed.ends_with(",") }
       words = card.split_in(separators).filter(word => not word.is_empty())
       if words.size > 0 { cards.push(Line { number: index + 1, words }) }
     }
