@@ -50,4 +50,10 @@ if [ -w /dev/full ]; then
     expect_exit 2 sh -c "\"\$PROGRAM\" $command > /dev/full"
     echo 'basis: standard output: the disk is full' | diff - err
   done
+
+  # So is a lost note, since nothing else says that the set needs a second look.
+  for command in 'convert dunning --to gaussian' 'mix -t O=pople --fallback dunning --to nwchem'; do
+    expect_exit 2 sh -c "\"\$PROGRAM\" $command 2> /dev/full"
+  done
+  expect_exit 0 sh -c '"$PROGRAM" convert pople --to nwchem 2> /dev/full'
 fi
