@@ -2,6 +2,7 @@
 import cli
 import io
 import system
+import unix { Stderr }
 import ./basis { BasisSet, Harmonics }
 import ./compare
 import ./dialect { Dialect, MixedHarmonics, Style }
@@ -245,6 +246,10 @@ fn report(message: Str) -> u8 { io.report(trouble, "basis: {system.unquoted_line
 fn main() -> u8 {
   // Neither success nor a verdict is reported unless all that was printed got through.
   claim result == trouble or last Stdout.flush returned :done
+
+  // That goes for notes too. The log hides a failed write, so it's only for reporting trouble.
+  claim result == trouble or every Stderr.write(_) returned outcome { outcome is :done }
+  claim never uses Log except [report, cli.report]
 
   code = run_command_line()
   if code != trouble and Stdout.flush() is :failed(reason) {
