@@ -30,7 +30,7 @@
    even one that's given as `- < FILE`.
 7. An output in a dialect that can say spherical or cartesian never loses that word, and says it
    only if an input or `--harmonics` did.
-8. A run whose output was lost never exits with 0 or 1.
+8. A run whose output or notes were lost never exits with 0 or 1.
 
 ## Other rules
 - A Gaussian scale factor is multiplied into its exponents exactly, as its square, and 1.00 is
@@ -56,6 +56,7 @@
   1. Two commas with no value between them are refused, even on different lines.
 - An element that two `--take` options name is refused. Each element taken from `--fallback` is
   reported on standard error.
+- Notes come after the output. If one can't be written, the run exits with 2 and its output stays.
 - An element that `--elements` lists has to be in each input, even for `compare`.
 - The word spherical or cartesian is dropped from a set that has only s and p functions, where it
   changes nothing.

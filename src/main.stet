@@ -197,7 +197,11 @@ fn lacks(request: Request, files: [cli.FileOrDash]) -> Text {
   "{name_of(files[request.source])} has no {request.element.symbol}"
 }
 
-fn note(message: Str) { Log.line("basis: note: {system.unquoted_line(message)}") }
+fn note(message: Str) {
+  if Stderr.write("basis: note: {system.unquoted_line(message)}\n") is :failed(reason) {
+    fail io.Error { path: "standard error", reason }
+  }
+}
 
 fn compare_files(first: cli.FileOrDash, second: cli.FileOrDash, selection: Selection) -> u8 {
   refuse_stdin_twice([first, second])
@@ -249,7 +253,7 @@ fn main() -> u8 {
 
   // That goes for notes too. The log hides a failed write, so it's only for reporting trouble.
   claim result == trouble or every Stderr.write(_) returned outcome { outcome is :done }
-  claim never uses Log except [report, cli.report]
+  claim never uses Log except [report, cli.report, Stderr.write]
 
   code = run_command_line()
   if code != trouble and Stdout.flush() is :failed(reason) {
