@@ -14,7 +14,15 @@
   their letters. L means s and p combined in some, and l = 8 in others.
 - **Is a file that doesn't say "spherical" or "cartesian" one or the other?** Each program has its
   own default, and library files often leave the word out. So such a file compares as the same as
-  either kind, and in a mix it goes with what the other files say.
+  either kind, and in a mix it goes with what the other files say. Converting it gives no warning,
+  though the defaults may differ: NWChem's is cartesian and Molpro's is spherical. Should
+  `--harmonics` be required then?
+- **Should a repeated function be refused?** If an element's blocks are pasted twice into an NWChem
+  or Molpro file, each of its functions is written twice, with no warning.
+- **Should a fitting set keep its role?** NWChem output is always `"ao basis"`, even from a file
+  that says `"cd basis"`, so a job would take it for the orbital set.
+- **Should long lines be wrapped?** A row or a Molpro card is one line, however many columns or
+  digits it has. The chemistry programs' limits on a line's length aren't checked.
 
 ## Rules that must always hold
 1. Every exponent and nonzero weight keeps its exact decimal value.
@@ -42,6 +50,8 @@
 - Blocks are written in order of orbital type, with the largest exponent first. Elements keep their
   order.
 - A line may end with LF, CR LF or CR, even in one file.
+- A Gaussian file has no closing line, so one that's cut off just after a `****` is read as a
+  smaller set.
 - Comments aren't copied to the output.
 - A file holds one set. A second NWChem BASIS section is refused, and so is a reference to a
   library.
