@@ -12,13 +12,8 @@
   its potential, so a file that has one is refused, and is never converted without it.
 - **What of orbital types above k (l = 7)?** They are refused, since the dialects disagree about
   their letters. L means s and p combined in some, and l = 8 in others.
-- **Is a file that doesn't say "spherical" or "cartesian" one or the other?** Each program has its
-  own default, and library files often leave the word out. So such a file compares as the same as
-  either kind, and in a mix it goes with what the other files say. Converting it gives no warning,
-  though the defaults may differ: NWChem's is cartesian and Molpro's is spherical. Should
-  `--harmonics` be required then?
-- **Should a repeated function be refused?** If an element's blocks are pasted twice into an NWChem
-  or Molpro file, each of its functions is written twice, with no warning.
+- **Is a file that doesn't say "spherical" or "cartesian" one or the other, to `compare`?** It
+  compares as the same as either kind.
 - **Should a fitting set keep its role?** NWChem output is always `"ao basis"`, even from a file
   that says `"cd basis"`, so a job would take it for the orbital set.
 - **Should long lines be wrapped?** A row or a Molpro card is one line, however many columns or
@@ -36,9 +31,11 @@
    out.
 6. A run that fails leaves no half-written output file, and `--out` never overwrites an input,
    even one that's given as `- < FILE`.
-7. An output in a dialect that can say spherical or cartesian never loses that word, and says it
-   only if an input or `--harmonics` did.
+7. An output in a dialect that can say spherical or cartesian never loses that word.
 8. A run whose output or notes were lost never exits with 0 or 1.
+9. An output calls an element's d and higher functions spherical or cartesian only if that element's
+   own file or `--harmonics` did, and I'm always told when nobody did.
+10. No function is dropped or merged for being a repeat, and I'm told of every element that has one.
 
 ## Other rules
 - A Gaussian scale factor is multiplied into its exponents exactly, as its square, and 1.00 is
@@ -70,3 +67,10 @@
 - An element that `--elements` lists has to be in each input, even for `compare`.
 - The word spherical or cartesian is dropped from a set that has only s and p functions, where it
   changes nothing.
+- An output element is unstated if it has a d or higher function, its own file says neither
+  spherical nor cartesian, and `--harmonics` isn't given. One note names them all, in the output's
+  order.
+- A mix for NWChem or Molpro is refused if it has an unstated element beside a stated one. The
+  message names the unstated elements, even if the others also disagree among themselves.
+- Each output element that has the same function more than once gets one note, with the orbital
+  letters concerned.
