@@ -1,23 +1,7 @@
 # Notes
 
 ## Open questions about the spec
-- **Which dialects?** The spec names none. The program reads and writes Gaussian, NWChem,
-  GAMESS (US), Turbomole and Molpro.
-- **Are proportional weights the same function?** Most programs normalize a function, so doubling
-  all of its weights changes nothing there. Here that is a different function, since the spec asks
-  for exact values.
-- **What of an exponent whose weights are all zero?** It belongs to no function, so it isn't
-  written. The spec's "every exponent" is taken to mean every exponent of a function.
-- **What of effective core potentials?** The spec doesn't mention them. A basis set is wrong without
-  its potential, so a file that has one is refused, and is never converted without it.
-- **What of orbital types above k (l = 7)?** They are refused, since the dialects disagree about
-  their letters. L means s and p combined in some, and l = 8 in others.
-- **Is a file that doesn't say "spherical" or "cartesian" one or the other, to `compare`?** It
-  compares as the same as either kind.
-- **Should a fitting set keep its role?** NWChem output is always `"ao basis"`, even from a file
-  that says `"cd basis"`, so a job would take it for the orbital set.
-- **Should long lines be wrapped?** A row or a Molpro card is one line, however many columns or
-  digits it has. The chemistry programs' limits on a line's length aren't checked.
+None.
 
 ## Rules that must always hold
 1. Every exponent and nonzero weight keeps its exact decimal value.
@@ -41,17 +25,12 @@
 - A Gaussian scale factor is multiplied into its exponents exactly, as its square, and 1.00 is
   written.
 - An exponent or a scale factor has to be positive, and a function needs a nonzero weight.
-- A number may have any number of digits. Its power of ten has to be within about two billion.
 - An exponent that one function lists twice keeps both weights. They aren't added together.
 - Numbers are written in one form, without trailing zeros, so `0.1300D+02` becomes `13.0`.
 - Blocks are written in order of orbital type, with the largest exponent first. Elements keep their
   order.
 - A line may end with LF, CR LF or CR, even in one file.
-- A Gaussian file has no closing line, so one that's cut off just after a `****` is read as a
-  smaller set.
 - Comments aren't copied to the output.
-- A file holds one set. A second NWChem BASIS section is refused, and so is a reference to a
-  library.
 - NWChem's BASIS line is refused if it says both spherical and cartesian, has REL or an unknown
   option, or has a quote that isn't closed. A first word that isn't an option is the set's name.
 - A GAMESS file is a $DATA group of element names and blocks, as libraries export it, with no title
