@@ -76,10 +76,14 @@ pub fn with_harmonics(take set: BasisSet, stated: Harmonics?) -> BasisSet {
 
   if stated is none { return set }
   for _, edit entry in set {
-    if entry.functions.any(function => function.orbital is not :s | :p) { entry.harmonics = stated }
+    if entry.depends_on_harmonics() { entry.harmonics = stated }
   }
 
   set
+}
+
+fn Entry.depends_on_harmonics(self) -> Bool {
+  @functions.any(function => function.orbital is not :s | :p)
 }
 
 spec fn has_d_or_higher(entry: Entry) -> Bool {
@@ -89,4 +93,16 @@ spec fn has_d_or_higher(entry: Entry) -> Bool {
 // A set that was mixed from several files may have both kinds.
 pub fn harmonics_in(set: BasisSet) -> List<Harmonics> {
   Harmonics.all.filter(kind => set.any((_, entry) => entry.harmonics == kind))
+}
+
+// Returns the elements that could be spherical or cartesian, though nobody has said which.
+pub fn unstated_in(set: BasisSet) -> List<Element> {
+  claim result == set.keys().filter(element => is_unstated(element, set))
+
+  set.keys()
+    .filter(element => set[element].harmonics is none and set[element].depends_on_harmonics())
+}
+
+pub spec fn is_unstated(element: Element, set: BasisSet) -> Bool {
+  set.get(element) is some(entry) and entry.harmonics is none and has_d_or_higher(entry)
 }

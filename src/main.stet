@@ -7,7 +7,7 @@ import ./basis { BasisSet, Harmonics }
 import ./compare
 import ./dialect { Dialect, MixedHarmonics, Style }
 import ./dialects/turbomole { SetName }
-import ./elements { ElementList }
+import ./elements { Element, ElementList }
 import ./layout { Layout }
 import ./mix { MixError, Request }
 
@@ -148,7 +148,19 @@ fn Output.write(self, take given: BasisSet) {
       "a {@to.name} file can't say that its functions are {stated.join(" and ")}, so say that in the job"
     )
   }
+
+  unstated = basis.unstated_in(set)
+  if not unstated.is_empty() { note_unstated(unstated) }
 }
+
+fn note_unstated(unstated: [Element]) {
+  note(
+    "spherical or cartesian isn't stated for {symbols_of(unstated)}, so the program that reads "
+      + "the file will use its own default (see --harmonics)"
+  )
+}
+
+fn symbols_of(listed: [Element]) -> Text { listed.map(element => element.symbol).join(", ") }
 
 fn convert_file(file: cli.FileOrDash, selection: Selection, output: Output) {
   claim before read_set(input) { is_protected(input) }

@@ -8,12 +8,21 @@ const dunning: [u8] = embed "../examples/cc-pvdz.nw"
 const pair = "C 0\nS 1 1.00\n.5D0 1\nP 1 1.00\n0.50 -2\n****\n"
 const combined_pair = "C     0\nSP   1   1.00\n     0.5     1.0    -2.0\n****\n"
 
+// Each has an H with only an s function, and an element with a d function. Only one says its kind.
+const silent =
+  "H 0\nS 1 1.00\n 0.161 1.0\n****\nC 0\nS 1 1.00\n 0.16 1.0\nD 1 1.00\n 0.8 1.0\n****\n"
+
+const stated_oxygen =
+  "BASIS \"ao basis\" SPHERICAL\nH S\n 0.122 1.0\nO S\n 0.3 1.0\nO D\n 1.185 1.0\nEND\n"
+
 fn with_tool(scene: fn()) {
   files: List<(Str, [u8])> = [
     ("pople", pople),
     ("dunning", dunning),
     ("pair", pair.bytes),
     ("miscounted", "H 0\nS 2 1.00\n1 1\n****\n".bytes),
+    ("silent", silent.bytes),
+    ("stated", stated_oxygen.bytes),
     ("old", "what was there".bytes),
   ]
   scenarios.run(main, autostart: false, files: files, scene)
@@ -256,5 +265,95 @@ test "standard input can't be two of the inputs" with scenarios {
   command = each("compare - -", "mix -t C=- --fallback - --to nwchem")
   with_tool(() => {
     expect run_command(command, input: pair) == refused("only one input can be standard input")
+  })
+}
+
+fn unstated_note(symbols: Str) -> Text {
+  "basis: note: spherical or cartesian isn't stated for {symbols}, so the program that reads the "
+    + "file will use its own default (see --harmonics)\n"
+}
+
+test "an unstated element is converted with no word, and noted" with scenarios {
+  with_tool(() => {
+    expect run_command("convert silent --to nwchem") == CommandResult {
+      stdout: """
+        BASIS "ao basis" PRINT
+        H    S
+             0.161     1.0
+        C    S
+             0.16     1.0
+        C    D
+             0.8     1.0
+        END
+
+        """,
+      stderr: unstated_note("C"),
+    }
+  })
+}
+
+test "one note names the unstated elements in the output's order, in any dialect" with scenarios {
+  target = each(Dialect.all)
+  (command, symbols) = each(
+    ("convert several", "Ne, He, B"),
+    ("convert several -e B,H,Ne", "B, Ne"),
+    ("mix -t He=several -t H=stated -t C=silent -t Ne=several", "He, C, Ne"),
+  )
+  with_tool(() => {
+    write_file("several", "basis=\{d,Ne,1;p,H,1;k,He,1;s,B,1;f,B,1}")
+    expect run_command("{command} --to {target.name} -o new")
+      == CommandResult { stderr: unstated_note(symbols) }
+    expect read_file("new") is some(text)
+      and not text.lower_ascii().contains("spherical")
+      and not text.lower_ascii().contains("cartesian")
+  })
+}
+
+test "an element isn't unstated with --harmonics, or with only s and p functions" with scenarios {
+  with_tool(() => {
+    expect run_command("convert silent --to molpro --harmonics spherical").stderr == ""
+    expect run_command("convert silent -e H --to molpro").stderr == ""
+    expect run_command("compare silent silent") == CommandResult { stdout: "same\n" }
+    expect run_command("mix -t H=silent -t O=stated --to molpro") == CommandResult {
+      stdout: """
+        spherical
+        basis=\{
+        s, H, 0.161
+        c, 1.1, 1.0
+        s, O, 0.3
+        c, 1.1, 1.0
+        d, O, 1.185
+        c, 1.1, 1.0
+        }
+
+        """,
+    }
+  })
+}
+
+test "the note on unstated elements doesn't replace any other" with scenarios {
+  reminder = "basis: note: a gaussian file can't say that its functions are spherical, so say that in the job\n"
+  with_tool(() => {
+    expect run_command("mix -t C=silent -t O=stated --to gaussian") == CommandResult {
+      stdout: """
+        C     0
+        S    1   1.00
+             0.16     1.0
+        D    1   1.00
+             0.8     1.0
+        ****
+        O     0
+        S    1   1.00
+             0.3     1.0
+        D    1   1.00
+             1.185     1.0
+        ****
+
+        """,
+      stderr: reminder + unstated_note("C"),
+    }
+
+    expect run_command("mix -t H,C=stated --fallback silent --to nwchem").stderr
+      == unstated_note("C") + "basis: note: stated has no C, so it was taken from the fallback\n"
   })
 }

@@ -56,4 +56,17 @@ if [ -w /dev/full ]; then
     expect_exit 2 sh -c "\"\$PROGRAM\" $command 2> /dev/full"
   done
   expect_exit 0 sh -c '"$PROGRAM" convert pople --to nwchem 2> /dev/full'
+
+  # The output comes first, so it stays when a note is lost, and no note follows lost output.
+  echo 'basis={d,C,0.8}' > unstated
+  for file in unstated; do
+    expect_exit 0 "$PROGRAM" convert $file --to nwchem -o expected
+    expect_text err 'basis: note: '
+    expect_exit 2 sh -c "\"\$PROGRAM\" convert $file --to nwchem -o $file.nw 2> /dev/full"
+    diff expected $file.nw
+    expect_exit 2 sh -c "\"\$PROGRAM\" convert $file --to nwchem 2> /dev/full"
+    diff expected out
+    expect_exit 2 sh -c "\"\$PROGRAM\" convert $file --to nwchem > /dev/full"
+    echo 'basis: standard output: the disk is full' | diff - err
+  done
 fi
