@@ -60,15 +60,23 @@ fn detect(text: Str) -> Dialect {
 pub data Style { dialect: Dialect, layout: Layout, name: SetName = turbomole.default_name }
   where dialect.layouts().has(layout)
 
-// The set has both spherical and cartesian functions, and the dialect can say only one.
-pub data MixedHarmonics {}
+// The dialect says spherical or cartesian once, for the whole set, and no choice is true of it all.
+pub type MixedHarmonics = both_kinds | partly_unstated(List<Element>)
 
 // The text is read back before it's returned, so a bug in a writer can't spoil anyone's results.
 pub fn write(set: BasisSet, style: Style) -> Text {
   claim if succeeds { defines(result, set, style.dialect) }
 
+  // It refuses just the sets that one word would be wrong for.
+  claim fails == (style.dialect is :nwchem | :molpro and has_mixed_harmonics(set))
+
   stated = basis.harmonics_in(set)
-  if stated.size > 1 and style.dialect.records_harmonics() { fail MixedHarmonics {} }
+  if style.dialect.records_harmonics() and not stated.is_empty() {
+    unstated = basis.unstated_in(set)
+    if not unstated.is_empty() { fail MixedHarmonics.partly_unstated(unstated) }
+    if stated.size > 1 { fail MixedHarmonics.both_kinds }
+  }
+
   sections = set.map((element, entry) => {
     Section { element, blocks: layout.arrange(entry.functions, style.layout) }
   })
@@ -88,6 +96,15 @@ pub fn write(set: BasisSet, style: Style) -> Text {
   text
 }
 
+// One element has a word, and another has the opposite one or is unstated.
+spec fn has_mixed_harmonics(set: BasisSet) -> Bool {
+  any _, one in set {
+    one.harmonics is some(kind) and any element, other in set {
+      basis.is_unstated(element, set) or other.harmonics is some(other_kind) and other_kind != kind
+    }
+  }
+}
+
 fn defines(text: Str, set: BasisSet, dialect: Dialect) -> Bool {
   claim if result {
     read(text) returns written
@@ -101,6 +118,13 @@ fn defines(text: Str, set: BasisSet, dialect: Dialect) -> Bool {
     }
   }
 
+  // In any dialect, no element gets a word that it didn't have, not even from another element.
+  claim if result {
+    read(text) returns written and every element, entry in written {
+      entry.harmonics is none or set.get(element)?.harmonics == entry.harmonics
+    }
+  }
+
   written = read(text) catch Refusal(_) { return false }
   compare.differences(written, set).is_empty() and keeps_harmonics(written, set, dialect)
 }
@@ -108,11 +132,6 @@ fn defines(text: Str, set: BasisSet, dialect: Dialect) -> Bool {
 // To `compare`, a set that doesn't say spherical or cartesian is the same as either kind. But an
 // output mustn't lose that word, or make one up, since its program would use other functions.
 fn keeps_harmonics(written: BasisSet, set: BasisSet, dialect: Dialect) -> Bool {
-  if not dialect.records_harmonics() or basis.harmonics_in(set).is_empty() {
-    return basis.harmonics_in(written).is_empty()
-  }
-
-  set.all((element, entry) => {
-    entry.harmonics is none or written.get(element)?.harmonics == entry.harmonics
-  })
+  if not dialect.records_harmonics() { return basis.harmonics_in(written).is_empty() }
+  set.all((element, entry) => written.get(element)?.harmonics == entry.harmonics)
 }

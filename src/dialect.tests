@@ -59,6 +59,15 @@ test "the check on the output notices that spherical or cartesian was lost, chan
     == (Harmonics.from_name(word) == stated)
 }
 
+test "the check on the output notices that one element's word was given to another" {
+  text = each("basis spherical\nO D\n1 1\nC D\n1 1\nend", "spherical\nbasis=\{d,O,1;d,C,1}")
+  var set = set_of([(:oxygen, ["d 1:1"]), (:carbon, ["d 1:1"])])
+  set[:oxygen].harmonics = :spherical
+  expect not defines(text, set, detect(text))
+  set[:carbon].harmonics = :spherical
+  expect defines(text, set, detect(text))
+}
+
 test "spherical or cartesian survives just where the dialect can say it" {
   set = basis.with_harmonics(small_set(), each(Harmonics.all))
   for style in every_style() {

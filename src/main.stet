@@ -135,10 +135,14 @@ fn refuse_stdin_twice(inputs: [cli.FileOrDash]) {
 
 fn Output.write(self, take given: BasisSet) {
   set = basis.with_harmonics(given, @harmonics)
-  text = dialect.write(set, @style()) catch MixedHarmonics(_) {
-    fail Trouble {
-      message: "the set is partly spherical and partly cartesian, so choose with --harmonics",
+  text = dialect.write(set, @style()) catch MixedHarmonics(mixed) {
+    reason = match mixed {
+      :both_kinds => "the set is partly spherical and partly cartesian"
+      :partly_unstated(unstated) =>
+        "spherical or cartesian is stated for part of the set but not for {symbols_of(unstated)}"
     }
+
+    fail Trouble { message: "{reason}, so choose with --harmonics" }
   }
 
   io.save_or_print(@out?.path(), add => add(text))

@@ -357,3 +357,47 @@ test "the note on unstated elements doesn't replace any other" with scenarios {
       == unstated_note("C") + "basis: note: stated has no C, so it was taken from the fallback\n"
   })
 }
+
+fn partly_unstated(symbols: Str) -> CommandResult {
+  refused(
+    "spherical or cartesian is stated for part of the set but not for {symbols}, so choose with --harmonics"
+  )
+}
+
+test "a mix doesn't give one file's word to an element from another" with scenarios {
+  target = each("nwchem", "molpro")
+  parts = each(
+    "-t C=silent -t O=stated",
+    "-t C,O=stated --fallback silent",
+    "-t C,O=silent --fallback stated",
+    "-t N=cartesian -t C=silent",
+    "-t N=cartesian -t O=stated -t C=silent",
+  )
+  with_tool(() => {
+    write_file("cartesian", cartesian_d.replace("O 0", "N 0"))
+    expect run_command("mix {parts} --to {target}") == partly_unstated("C")
+    expect run_command("mix {parts} --to {target} -o old") == partly_unstated("C")
+    expect read_file("old") == "what was there"
+  })
+}
+
+test "--harmonics settles a mix of stated and unstated elements" with scenarios {
+  with_tool(() => {
+    expect run_command("mix -t C=silent -t O=stated --to nwchem --harmonics cartesian")
+      == CommandResult {
+        stdout: """
+          BASIS "ao basis" CARTESIAN PRINT
+          C    S
+               0.16     1.0
+          C    D
+               0.8     1.0
+          O    S
+               0.3     1.0
+          O    D
+               1.185     1.0
+          END
+
+          """,
+      }
+  })
+}

@@ -97,8 +97,13 @@ for dialect, layouts in LAYOUTS.items():
             "-o", output)
         check_output(output, dialect, layout)
         previous = output
-run("mix", "-t", "H-Ne=gamess", "-t", "Na-Xe=molpro", "-t", "Cs-Og=nwchem", "--to", "nwchem",
-    "--layout", "sp", "-o", "mixed")
+
+# The GAMESS file can't say that it's spherical, as the other two do.
+mix = ["mix", "-t", "H-Ne=gamess", "-t", "Na-Xe=molpro", "-t", "Cs-Og=nwchem", "--to", "nwchem",
+       "--layout", "sp", "-o", "mixed"]
+run(*mix, code=2)
+assert not os.path.exists("mixed")
+run(*mix, "--harmonics", "spherical")
 check_output("mixed", "nwchem", "sp")
 assert run("compare", "original", "turbomole") == "same\n"
 
