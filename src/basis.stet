@@ -106,3 +106,26 @@ pub fn unstated_in(set: BasisSet) -> List<Element> {
 pub spec fn is_unstated(element: Element, set: BasisSet) -> Bool {
   set.get(element) is some(entry) and entry.harmonics is none and has_d_or_higher(entry)
 }
+
+// Returns each orbital type in which some function occurs more than once, from s upward.
+pub fn Entry.repeated_orbitals(self) -> List<Orbital> {
+  claim result == Orbital.all.filter(orbital => has_repeat(@functions, orbital))
+
+  var seen = Set<Function>(), repeated = Set<Orbital>()
+  for at, function in @functions {
+    invariant every other: Function { seen.has(other) == @functions[..at].has(other) }
+    invariant every orbital: Orbital {
+      repeated.has(orbital) == has_repeat(@functions[..at], orbital)
+    }
+
+    if not seen.add(function) { repeated.add(function.orbital) }
+  }
+
+  Orbital.all.filter(orbital => repeated.has(orbital))
+}
+
+pub spec fn has_repeat(functions: [Function], orbital: Orbital) -> Bool {
+  any at, function in functions {
+    function.orbital == orbital and functions[..at].has(function)
+  }
+}

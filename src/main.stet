@@ -3,7 +3,7 @@ import cli
 import io
 import system
 import unix { Stderr }
-import ./basis { BasisSet, Harmonics }
+import ./basis { BasisSet, Harmonics, Orbital }
 import ./compare
 import ./dialect { Dialect, MixedHarmonics, Style }
 import ./dialects/turbomole { SetName }
@@ -155,6 +155,10 @@ fn Output.write(self, take given: BasisSet) {
 
   unstated = basis.unstated_in(set)
   if not unstated.is_empty() { note_unstated(unstated) }
+  for element, entry in set {
+    orbitals = entry.repeated_orbitals()
+    if not orbitals.is_empty() { note_repeats(element, orbitals) }
+  }
 }
 
 fn note_unstated(unstated: [Element]) {
@@ -162,6 +166,11 @@ fn note_unstated(unstated: [Element]) {
     "spherical or cartesian isn't stated for {symbols_of(unstated)}, so the program that reads "
       + "the file will use its own default (see --harmonics)"
   )
+}
+
+fn note_repeats(element: Element, orbitals: [Orbital]) {
+  letters = orbitals.map(orbital => "{orbital.name}").join(", ")
+  note("{element.symbol} repeats one or more functions ({letters}), and every copy was written")
 }
 
 fn symbols_of(listed: [Element]) -> Text { listed.map(element => element.symbol).join(", ") }

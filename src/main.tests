@@ -401,3 +401,58 @@ test "--harmonics settles a mix of stated and unstated elements" with scenarios 
       }
   })
 }
+
+fn repeats_note(symbol: Str, letters: Str) -> Text {
+  "basis: note: {symbol} repeats one or more functions ({letters}), and every copy was written\n"
+}
+
+test "a repeated function is written each time, and noted" with scenarios {
+  with_tool(() => {
+    write_file("twice", "BASIS\nH S\n 1.5 0.4\n 0.2 0.7\nH S\n 0.2 0.70\n 0.15D+01 0.4\nEND\n")
+    block = "S    2   1.00\n     1.5     0.4\n     0.2     0.7\n"
+    expect run_command("convert twice --to gaussian")
+      == CommandResult { stdout: "H     0\n{block}{block}****\n", stderr: repeats_note("H", "s") }
+
+    expect run_command("compare twice -", input: "H 0\n{block}****") == CommandResult {
+      exit_code: 1,
+      stdout: "different\nH: only in twice: s (1.5, 0.4) (0.2, 0.7)\n",
+    }
+  })
+}
+
+test "a repeat is found in a combined block, and behind a scale factor" with scenarios {
+  with_tool(() => {
+    input = "Li 0\nSP 1 1.00\n 0.036 1.0 1.0\nP 1 2.00\n 0.009 1.0\n****\n"
+    expect run_command("convert - --to nwchem", input: input) == CommandResult {
+      stdout: """
+        BASIS "ao basis" PRINT
+        Li   S
+             0.036     1.0
+        Li   P
+             0.036     1.0     1.0
+        END
+
+        """,
+      stderr: repeats_note("Li", "p"),
+    }
+  })
+}
+
+test "each element with a repeat gets one note, if it's in the output" with scenarios {
+  carbon = repeats_note("C", "s, d")
+  hydrogen = repeats_note("H", "p")
+  (command, notes) = each(
+    ("convert pasted", unstated_note("C") + carbon + hydrogen),
+    ("convert pasted -e H,He", hydrogen),
+    ("convert pasted -e He", ""),
+    ("mix -t He=pasted -t C=pair --fallback pasted", ""),
+    (
+      "mix -t H=pair --fallback pasted",
+      hydrogen + "basis: note: pair has no H, so it was taken from the fallback\n",
+    ),
+  )
+  with_tool(() => {
+    write_file("pasted", "basis=\{d,C,1,1,1;s,C,2;p,C,2;p,H,2;p,He,2;s,C,2;p,H,2}")
+    expect run_command("{command} --to molpro -o new") == CommandResult { stderr: notes }
+  })
+}

@@ -59,7 +59,8 @@ if [ -w /dev/full ]; then
 
   # The output comes first, so it stays when a note is lost, and no note follows lost output.
   echo 'basis={d,C,0.8}' > unstated
-  for file in unstated; do
+  echo 'basis={s,H,0.8,0.8}' > repeated
+  for file in unstated repeated; do
     expect_exit 0 "$PROGRAM" convert $file --to nwchem -o expected
     expect_text err 'basis: note: '
     expect_exit 2 sh -c "\"\$PROGRAM\" convert $file --to nwchem -o $file.nw 2> /dev/full"
