@@ -134,6 +134,15 @@ fn refuse_stdin_twice(inputs: [cli.FileOrDash]) {
 }
 
 fn Output.write(self, take given: BasisSet) {
+  // The set keeps every function, and only --harmonics can give an element a new word.
+  claim before dialect.write(set, _) {
+    set.keys() == given.keys() and every element, entry in set {
+      given.get(element) is some(was)
+        and entry.functions == was.functions
+        and (entry.harmonics == was.harmonics or entry.harmonics == @harmonics)
+    }
+  }
+
   set = basis.with_harmonics(given, @harmonics)
   text = dialect.write(set, @style()) catch MixedHarmonics(mixed) {
     reason = match mixed {
@@ -153,6 +162,34 @@ fn Output.write(self, take given: BasisSet) {
     )
   }
 
+  note_hazards(set)
+}
+
+// Points out what could spoil a calculation, though the output is true to its inputs.
+fn note_hazards(set: BasisSet) {
+  // No unstated element and no repeat goes without its note.
+  claim if succeeds {
+    every element, _ in set {
+      not basis.is_unstated(element, set)
+        or any note_unstated(named) returned _ { named.has(element) }
+    }
+  }
+
+  claim if succeeds {
+    every element, entry in set {
+      every orbital: Orbital {
+        not basis.has_repeat(entry.functions, orbital)
+          or any note_repeats(named, orbitals) returned _ {
+            named == element and orbitals.has(orbital)
+          }
+      }
+    }
+  }
+
+  claim if succeeds {
+    every Stderr.write(_) returned outcome { outcome is :done }
+  }
+
   unstated = basis.unstated_in(set)
   if not unstated.is_empty() { note_unstated(unstated) }
   for element, entry in set {
@@ -162,6 +199,8 @@ fn Output.write(self, take given: BasisSet) {
 }
 
 fn note_unstated(unstated: [Element]) {
+  claim if succeeds { Stderr.write returned :done }
+
   note(
     "spherical or cartesian isn't stated for {symbols_of(unstated)}, so the program that reads "
       + "the file will use its own default (see --harmonics)"
@@ -169,6 +208,8 @@ fn note_unstated(unstated: [Element]) {
 }
 
 fn note_repeats(element: Element, orbitals: [Orbital]) {
+  claim if succeeds { Stderr.write returned :done }
+
   letters = orbitals.map(orbital => "{orbital.name}").join(", ")
   note("{element.symbol} repeats one or more functions ({letters}), and every copy was written")
 }
@@ -279,6 +320,11 @@ fn main() -> u8 {
   // That goes for notes too. The log hides a failed write, so it's only for reporting trouble.
   claim result == trouble or every Stderr.write(_) returned outcome { outcome is :done }
   claim never uses Log except [report, cli.report, Stderr.write]
+
+  // And a set is never written without the notes that it calls for.
+  claim result == trouble or after dialect.write(set, _) returned _ {
+    any note_hazards(noted) returned _ { identical(noted, set) }
+  }
 
   code = run_command_line()
   if code != trouble and Stdout.flush() is :failed(reason) {
