@@ -2,6 +2,7 @@
 import server/scenarios {
   CommandResult, check_all_or_nothing, check_concurrent, read_file, run_command, write_file,
 }
+import ./samples { SampleFunction }
 
 const pople: [u8] = embed "../examples/6-31g.gbs"
 const dunning: [u8] = embed "../examples/cc-pvdz.nw"
@@ -454,5 +455,91 @@ test "each element with a repeat gets one note, if it's in the output" with scen
   with_tool(() => {
     write_file("pasted", "basis=\{d,C,1,1,1;s,C,2;p,C,2;p,H,2;p,He,2;s,C,2;p,H,2}")
     expect run_command("{command} --to molpro -o new") == CommandResult { stderr: notes }
+  })
+}
+
+// One element's file: its word, and some functions, of which the first few are pasted again.
+data SampleFile {
+  word: Harmonics?,
+  first: SampleFunction,
+  rest: List<SampleFunction>,
+  pasted: Size,
+} where rest.size <= 3 and pasted <= 2
+
+fn SampleFile.samples(self) -> List<SampleFunction> {
+  once = [@first] + @rest
+  once + once.first_items(@pasted)
+}
+
+fn rows_of(sample: SampleFunction) -> List<Text> {
+  ([sample.first] + sample.rest).map(((exponent, weight)) => "{exponent.word} {weight.word}\n")
+}
+
+fn SampleFile.text_for(self, symbol: Str) -> Text {
+  blocks = @samples().map(sample => "{symbol} {sample.orbital.name}\n{rows_of(sample).join("")}")
+  "basis {@word?.name else ""}\n{blocks.join("")}end\n"
+}
+
+// The samples spell each number in one way, so two are the same if they have the same rows.
+fn SampleFile.repeated_letters(self) -> List<Text> {
+  var letters = List<Text>()
+  for orbital in Orbital.all {
+    spelled =
+      @samples().filter(sample => sample.orbital == orbital).map(sample => rows_of(sample).sorted())
+    if spelled.any(one => spelled.count(other => other == one) > 1) {
+      letters.push("{orbital.name}")
+    }
+  }
+
+  letters
+}
+
+test "a mix's refusal, words and notes agree with a plain model" (
+  oxygen: SampleFile,
+  hydrogen: SampleFile,
+  carbon: SampleFile,
+  target: Dialect,
+  chosen: Harmonics?,
+) with scenarios {
+  parts = [("O", oxygen), ("H", hydrogen), ("C", carbon)]
+  var unstated = List<Str>(), words = List<Text>(), repeats = ""
+  for (symbol, file) in parts {
+    letters = file.repeated_letters()
+    if not letters.is_empty() { repeats.add(repeats_note(symbol, letters.join(", "))) }
+    if file.samples().all(sample => sample.orbital is :s | :p) { continue }
+    if (chosen else file.word) is some(kind) {
+      words.push_unique("{kind.name}")
+    } else {
+      unstated.push(symbol)
+    }
+  }
+
+  with_tool(() => {
+    for (symbol, file) in parts { write_file("{symbol}.nw", file.text_for(symbol)) }
+    option = if chosen is some(kind) { " --harmonics {kind.name}" } else { "" }
+    done = run_command("mix -t O=O.nw -t H=H.nw -t C=C.nw --to {target.name}{option}")
+    can_say = target is :nwchem | :molpro
+    if can_say and not words.is_empty() and not unstated.is_empty() {
+      expect done == partly_unstated(unstated.join(", "))
+    } else if can_say and words.size > 1 {
+      expect done
+        == refused("the set is partly spherical and partly cartesian, so choose with --harmonics")
+    } else {
+      var notes = ""
+      if not can_say and not words.is_empty() {
+        kinds = words.sorted().reversed().join(" and ")
+        notes.add("basis: note: a {target.name} file can't say that its functions are {kinds}, ")
+        notes.add("so say that in the job\n")
+      }
+
+      if not unstated.is_empty() { notes.add(unstated_note(unstated.join(", "))) }
+      expect done.exit_code == 0 and done.stderr == notes + repeats
+      for word in ["spherical", "cartesian"] {
+        expect done.stdout.lower_ascii().contains(word) == (can_say and words.has(word))
+      }
+
+      written = dialect.read(done.stdout).map((_, entry) => entry.functions.size)
+      expect written == parts.map(((_, file)) => file.samples().size)
+    }
   })
 }

@@ -23,9 +23,11 @@ rng = random.Random(1)
 gc.disable()  # Nothing here has a cycle, and looking for one is slow.
 
 
-def run(*arguments, code=0):
+def run(*arguments, code=0, notes=None):
     done = subprocess.run([os.environ["PROGRAM"], *arguments], capture_output=True, text=True)
     assert done.returncode == code, (arguments, done.returncode, done.stderr)
+    if notes is not None:
+        assert done.stderr.splitlines() == [f"basis: note: {note}" for note in notes], done.stderr
     return done.stdout
 
 
@@ -103,7 +105,7 @@ mix = ["mix", "-t", "H-Ne=gamess", "-t", "Na-Xe=molpro", "-t", "Cs-Og=nwchem", "
        "--layout", "sp", "-o", "mixed"]
 run(*mix, code=2)
 assert not os.path.exists("mixed")
-run(*mix, "--harmonics", "spherical")
+run(*mix, "--harmonics", "spherical", notes=[])
 check_output("mixed", "nwchem", "sp")
 assert run("compare", "original", "turbomole") == "same\n"
 
@@ -112,3 +114,15 @@ text = open("original").read().removesuffix("\nEND\n")
 with open("changed", "w") as file:
     file.write(text + "1\nEND\n" if text.endswith("0.0") else "1E".join(text.rsplit("E", 1)) + "\nEND\n")
 assert len(run("compare", "changed", "gaussian", code=1).splitlines()) == 3
+
+# With no word, and every block pasted twice, the notes name every element in full.
+body = text.split("\n", 1)[1]
+with open("pasted", "w") as file:
+    file.write(f"BASIS\n{body}\n{body}\nEND\n")
+run("convert", "pasted", "--to", "gaussian", "-o", "doubled", notes=[
+    f"spherical or cartesian isn't stated for {', '.join(SYMBOLS)}, so the program that reads the "
+    "file will use its own default (see --harmonics)",
+    *(f"{symbol} repeats one or more functions (s, p, d, f, g, h, i, k), and every copy was written"
+      for symbol in SYMBOLS),
+])
+assert functions_in(blocks_in("doubled", "gaussian")) == expected + expected
