@@ -46,10 +46,7 @@ None.
 - An element that `--elements` lists has to be in each input, even for `compare`.
 - The word spherical or cartesian is dropped from a set that has only s and p functions, where it
   changes nothing.
-- An output element is unstated if it has a d or higher function, its own file says neither
-  spherical nor cartesian, and `--harmonics` isn't given. One note names them all, in the output's
-  order.
-- A mix for NWChem or Molpro is refused if it has an unstated element beside a stated one. The
-  message names the unstated elements, even if the others also disagree among themselves.
-- Each output element that has the same function more than once gets one note, with the orbital
-  letters concerned.
+- One note names all of the unstated elements, in the output's order. Each element with a repeat
+  gets one note of its own.
+- When a mix is refused for having unstated elements, the message names them, even if the other
+  elements also disagree among themselves.
