@@ -8,11 +8,11 @@ None.
 2. Regrouping never loses, adds or changes a function. So two exponents share a row only when they
    are exactly equal.
 3. A block whose declared count is wrong is refused, and so is a file that stops partway through
-   an element.
+   an element or a potential.
 4. Each element comes from the set that I named for it. If it's missing there, it's never filled
    from another set unless I asked for that.
-5. Two files are called the same exactly when they define the same functions, however they are laid
-   out.
+5. Two files are called the same exactly when they define the same functions and potentials, however
+   they are laid out.
 6. A run that fails leaves no half-written output file, and `--out` never overwrites an input,
    even one that's given as `- < FILE`.
 7. An output in a dialect that can say spherical or cartesian never loses that word.
@@ -20,6 +20,10 @@ None.
 9. An output calls an element's d and higher functions spherical or cartesian only if that element's
    own file or `--harmonics` did, and I'm always told when nobody did.
 10. No function is dropped or merged for being a repeat, and I'm told of every element that has one.
+11. An element's functions and potential always travel together: no output loses a potential, or
+    pairs one with another file's functions.
+12. Every number in a potential keeps its exact value and its place, through any chain of dialects.
+13. Files whose potentials differ for a compared element are never called the same.
 
 ## Other rules
 - A Gaussian scale factor is multiplied into its exponents exactly, as its square, and 1.00 is
@@ -50,3 +54,15 @@ None.
   gets one note of its own.
 - When a mix is refused for having unstated elements, the message names them, even if the other
   elements also disagree among themselves.
+- A potential's counts and powers of r are plain digits, so `2.0` and `+2` are refused there.
+- A potential before the functions is refused, and so are functions after a potential, except
+  inside Molpro's braces, where they may come in any order.
+- NWChem's ECP line may have a name and PRINT or NOPRINT. An element's `nelec` and parts may be
+  anywhere in the section. A second ECP section is refused.
+- A Turbomole part's label has to agree with lmax, as `d` and `s-d` do with 2.
+- A Gaussian title may be a blank line or a comment. Several elements may share a potential, as
+  they may a section, and no `****` follows it.
+- A line of two or more numbers and nothing else, just after a part's terms, is one term too many,
+  and never a title.
+- Each term is one line, or one Molpro card.
+- A GAMESS potential has to be spelled out with GEN, so NONE is refused, like a library's name.
