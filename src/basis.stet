@@ -1,6 +1,7 @@
 // What a basis set means, apart from how any file lays it out.
 import ./elements { Element }
 import ./number { Number }
+import ./potential { Potential }
 
 // The orbital types, in order of angular momentum.
 pub type Orbital = s | p | d | f | g | h | i | k
@@ -59,17 +60,23 @@ pub fn Function.exponents(self) -> List<Exponent> { @primitives.map(term => term
 pub type Harmonics = spherical | cartesian
 
 // One element's part of a basis set. `harmonics` is none if its file didn't say, or if it has only
-// s and p functions, which are the same either way.
-pub data Entry { functions: List<Function>, harmonics: Harmonics? = none }
+// s and p functions, which are the same either way. The potential is kept here so that it goes
+// wherever the functions do.
+pub data Entry {
+  functions: List<Function>,
+  harmonics: Harmonics? = none,
+  potential: Potential? = none,
+}
 
 pub type BasisSet = Map<Element, Entry>
 
 pub fn with_harmonics(take set: BasisSet, stated: Harmonics?) -> BasisSet {
-  // No element or function changes, and the word goes to just those with a d function or higher.
+  // Only words change, and this one goes to just the elements with a d function or higher.
   claim result.keys() == (old set).keys()
   claim every element, was in old set {
     result.get(element) is some(entry)
       and entry.functions == was.functions
+      and entry.potential == was.potential
       and entry.harmonics
         == if stated is not none and has_d_or_higher(was) { stated } else { was.harmonics }
   }

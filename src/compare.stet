@@ -1,6 +1,7 @@
-// Says whether two basis sets define the same functions, and where they don't.
-import ./basis { BasisSet, Function, Harmonics }
+// Says whether two basis sets define the same functions and potentials, and where they don't.
+import ./basis { BasisSet, Function, Harmonics, Orbital }
 import ./elements { Element }
+import ./potential { Potential, Term }
 
 pub type Side = first | second
 
@@ -8,6 +9,11 @@ pub type Difference =
   | element_only_in(Side, Element)
   | function_only_in(Side, Element, Function)
   | harmonics(Element, first: Harmonics, second: Harmonics)
+  | potential_only_in(Side, Element)
+  | potentials(Element, List<Aspect>)
+
+// What two potentials may differ in.
+pub type Aspect = core | lmax | local | part(Orbital)
 
 // The order of elements and of functions doesn't matter, but how often a function occurs does.
 pub fn differences(first: BasisSet, second: BasisSet) -> List<Difference> {
@@ -24,13 +30,29 @@ pub fn differences(first: BasisSet, second: BasisSet) -> List<Difference> {
   found
 }
 
-// Neither set has the element, or both have the same functions for it, and they don't contradict
-// each other about being spherical or cartesian.
+// Neither set has the element, or both have the same functions and potential for it, and they don't
+// contradict each other about being spherical or cartesian.
 pub spec fn agree_on(element: Element, first: BasisSet, second: BasisSet) -> Bool {
   a = first.get(element) else return not second.has(element)
   b = second.get(element) else return false
   is_permutation(a.functions, b.functions)
     and (a.harmonics is none or b.harmonics is none or a.harmonics == b.harmonics)
+    and are_same_potential(a.potential, b.potential)
+}
+
+spec fn are_same_potential(first: Potential?, second: Potential?) -> Bool {
+  a = first else return second is none
+  b = second else return false
+  a.core == b.core
+    and a.parts.size == b.parts.size
+    and are_same_part(a.local, b.local)
+    and every l in 0..a.parts.size { are_same_part(a.parts[l], b.parts[l]) }
+}
+
+spec fn are_same_part(a: [Term], b: [Term]) -> Bool {
+  every term: Term {
+    term.coefficient.is_zero() or a.count_of(term) == b.count_of(term)
+  }
 }
 
 fn differences_in(element: Element, first: BasisSet, second: BasisSet) -> List<Difference> {
@@ -54,7 +76,50 @@ fn differences_in(element: Element, first: BasisSet, second: BasisSet) -> List<D
     found.push(:function_only_in(:second, element, function))
   }
 
+  if potential_difference(element, a.potential, b.potential) is some(difference) {
+    found.push(difference)
+  }
+
   found
+}
+
+fn potential_difference(element: Element, first: Potential?, second: Potential?) -> Difference? {
+  claim (result is none) == are_same_potential(first, second)
+
+  a = first else return second.map(_ => Difference.potential_only_in(:second, element))
+  b = second else return :potential_only_in(:first, element)
+  aspects = differing_aspects(a, b)
+  if aspects.is_empty() { none } else { :potentials(element, aspects) }
+}
+
+// Only the parts that both have are compared.
+fn differing_aspects(a: Potential, b: Potential) -> List<Aspect> {
+  claim result.is_empty() == are_same_potential(a, b)
+
+  var aspects = List<Aspect>()
+  if a.core != b.core { aspects.push(:core) }
+  if a.lmax() != b.lmax() { aspects.push(:lmax) }
+  if not have_same_terms(a.local, b.local) { aspects.push(:local) }
+  for l in 0..min(a.lmax(), b.lmax()) {
+    if not have_same_terms(a.parts[l], b.parts[l]) { aspects.push(:part(Orbital.all[l])) }
+  }
+
+  aspects
+}
+
+fn have_same_terms(a: [Term], b: [Term]) -> Bool {
+  claim result == are_same_part(a, b)
+
+  nonzero_counts(a) == nonzero_counts(b)
+}
+
+fn nonzero_counts(terms: [Term]) -> Map<Term, Int> {
+  var counts = Map<Term, Int>()
+  for term in terms {
+    if not term.coefficient.is_zero() { counts.increment(term) }
+  }
+
+  counts
 }
 
 // Returns the functions that are left when each of `others` has canceled one that's equal to it.
@@ -80,6 +145,19 @@ pub fn Difference.describe(self, first_name: Str, second_name: Str) -> Text {
     :function_only_in(side, element, function) => {
       "{element.symbol}: only in {side.choose(first_name, second_name)}: {formula(function)}"
     }
+    :potential_only_in(side, element) =>
+      "{element.symbol}: potential only in {side.choose(first_name, second_name)}"
+    :potentials(element, aspects) =>
+      "{element.symbol}: potentials differ in {aspects.map(aspect => aspect.word()).join(", ")}"
+  }
+}
+
+fn Aspect.word(self) -> Text {
+  match self {
+    :core => "core"
+    :lmax => "lmax"
+    :local => "local"
+    :part(orbital) => orbital.name
   }
 }
 

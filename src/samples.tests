@@ -1,8 +1,10 @@
 // Helpers for the tests: short ways to write functions, and small functions to generate.
+import big { Nat }
 import ./basis { BasisSet, Entry, Function, Orbital, Primitive }
 import ./dialects/reading { Refusal }
 import ./elements { Element }
 import ./number { Number }
+import ./potential { Part, Potential, Term }
 
 pub fn number(word: Str) -> Number { Number.parse(word) else panic("not a number") }
 
@@ -19,6 +21,20 @@ pub fn function(text: Str) -> Function {
 }
 
 pub fn functions(texts: [Str]) -> List<Function> { texts.map(function) }
+
+// Reads a part such as "2:3.0:0.25 0:1.5:-4", where each term is power:exponent:coefficient.
+fn part_of(text: Str) -> Part {
+  text.words().map(word => {
+    [digits, exponent, coefficient] = word.split(':').list() else panic("not a term")
+    power = Nat.parse_decimal(digits) else panic("not a power")
+    Term { power, exponent: number(exponent), coefficient: number(coefficient) }
+  })
+}
+
+// The local part comes first.
+pub fn potential_of(core: Size, parts: [Str]) -> Potential {
+  Potential { core, local: part_of(parts[0]), parts: parts[1..].map(part_of) }
+}
 
 // There are few exponents, so that functions often share them. Two are equal as floats.
 pub table SampleExponent | word: Str {
