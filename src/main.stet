@@ -144,6 +144,10 @@ fn Output.write(self, take given: BasisSet) {
   }
 
   set = basis.with_harmonics(given, @harmonics)
+  if set.any((_, entry) => entry.potential is not none) {
+    fail Trouble { message: "potentials can't be written yet" }
+  }
+
   text = dialect.write(set, @style()) catch MixedHarmonics(mixed) {
     reason = match mixed {
       :both_kinds => "the set is partly spherical and partly cartesian"

@@ -65,6 +65,11 @@ pub fn contents(set: BasisSet) -> List<(Text, List<Function>)> {
   set.map((element, entry) => ("{element.symbol}", entry.functions))
 }
 
+// Returns each potential with its element's symbol, in order.
+pub fn potentials_in(set: BasisSet) -> List<(Text, Potential)> {
+  set.filter_map((element, entry) => ("{element.symbol}", try entry.potential))
+}
+
 // Returns the line and the message with which a reader refuses a file.
 pub fn refusal_from(read: fn() -> BasisSet fails Refusal) -> Text {
   _ = read() catch refusal { return "{refusal.line_number}: {refusal.message}" }

@@ -5,10 +5,17 @@
 //          0.4446    0.478148    0.0
 //          0.122     0.50124     1.0
 //     END
+//     ECP
+//     Na   nelec 10
+//     Na   ul
+//          1    175.550259    -10.0
+//     END
 import ../basis { BasisSet, Function, Harmonics, Orbital }
 import ../elements { Element }
+import ../potential { Potential, highest_lmax }
 import ./meaning
-import ./reading { Line, Lines }
+import ./potentials { Found, Labeled }
+import ./reading { Line, Lines, Refusal }
 import ./writing { Section }
 
 const letters = "SPDFGHIK"
@@ -40,15 +47,17 @@ pub fn read(text: Str) -> BasisSet {
     reading.add_functions(edit set, element, read_block(header, kind, lines.rows()))
   }
 
+  found = read_potentials(edit lines)
+  if lines.peek() is some(line) and line.starts_with("so") { fail potentials.spin_orbit(line) }
   lines.require_end(after: "END")
-  basis.with_harmonics(set, harmonics)
+  potentials.attach(basis.with_harmonics(set, harmonics), found)
 }
 
 // These options don't change what the functions are.
 const harmless_options: List<Text> = ["print", "noprint", "segment", "nosegment"]
 
 fn read_opening(line: Line) -> Harmonics? {
-  if line.starts_with("ecp") { fail line.core_potential() }
+  if line.starts_with("ecp") { fail line.refusal("potentials have to follow the functions") }
   if not line.starts_with("basis") { fail line.unexpected("BASIS") }
   var harmonics: Harmonics? = none
   for option in options_in(line) {
@@ -59,14 +68,18 @@ fn read_opening(line: Line) -> Harmonics? {
 
       harmonics = kind
     } else if not harmless_options.has(option) {
-      fail line.refusal("the option \"{option}\" isn't supported")
+      fail unsupported(line, option)
     }
   }
 
   harmonics
 }
 
-// Returns every word after BASIS but the set's name, if it has one. A name in quotes may be
+fn unsupported(opening: Line, option: Str) -> Refusal {
+  opening.refusal("the option \"{option}\" isn't supported")
+}
+
+// Returns every word after BASIS or ECP but the set's name, if it has one. A name in quotes may be
 // anywhere, and any other has to come first.
 fn options_in(opening: Line) -> List<Text> {
   rest = opening.words[1..].join(" ").lower_ascii()
@@ -97,6 +110,73 @@ fn read_block(header: Line, kind: Str, rows: [Line]) -> List<Function> {
   }
 
   reading.functions_of(header, reading.read_block(header, columns, rows))
+}
+
+// Each item of the ECP section names its element, so they may come in any order.
+data Item { header: Line, element: Element, content: Content }
+type Content = core(Size) | part(Labeled)
+
+fn read_potentials(edit lines: Lines) -> Found {
+  if not (lines.peek() is some(line) and line.starts_with("ecp")) { return Found() }
+  opening = lines.next("ECP")
+  for option in options_in(opening) {
+    if option is not "print" | "noprint" { fail unsupported(opening, option) }
+  }
+
+  var items = List<Item>(), found = Found()
+  while not lines.skip("end") { items.push(read_item(edit lines)) }
+  for element in Element.all {
+    own = items.filter(item => item.element == element)
+    if own.first() is some(first) {
+      potentials.add(edit found, first.header, element, potential_from(own))
+    }
+  }
+
+  found
+}
+
+fn read_item(edit lines: Lines) -> Item {
+  header = lines.next("END")
+  content: Content = match header.words {
+    [symbol, word, count] if word.equals_no_case_ascii("nelec") =>
+      :core(potentials.read_core(header, count, header.read_symbol(symbol)))
+    [_, label] => {
+      orbital: Orbital? = if label.equals_no_case_ascii("ul") {
+        none
+      } else {
+        header.read_orbital(label, letters)
+      }
+
+      terms = potentials.read_part(header, lines.rows(), :coefficient_last)
+      :part(Labeled { line_number: header.number, orbital, terms })
+    }
+    else => fail header.unexpected("\"Na nelec 10\", a part, as in \"Na ul\", or END")
+  }
+
+  Item { header, element: header.read_symbol(header.words[0]), content }
+}
+
+// The items are all one element's.
+fn potential_from(items: [Item]) -> Potential {
+  require items.size > 0
+
+  var core: Size? = none, labeled = List<Labeled>()
+  for item in items {
+    match item.content {
+      :core(_) if core is not none => fail potentials.defined_twice(item.header, item.element)
+      :core(count) => core = count
+      :part(part) => labeled.push(part)
+    }
+  }
+
+  header = items[0].header
+  electrons = core else fail header.refusal("the potential has no nelec")
+  lmax = labeled.count(part => part.orbital is not none)
+  if lmax > highest_lmax {
+    fail header.refusal("the potential has more than {highest_lmax} parts besides ul")
+  }
+
+  potentials.from_labeled(header, electrons, lmax, labeled)
 }
 
 // The grammar. This is what the blocks from `at` to the end of the file give the element.

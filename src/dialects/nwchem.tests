@@ -1,6 +1,6 @@
 import ../basis { Harmonics }
 import ../dialect { Style }
-import ../samples { contents, functions, refusal_from, small_set }
+import ../samples { contents, functions, potential_of, potentials_in, refusal_from, small_set }
 
 fn refusal(text: Str) -> Text { refusal_from(() => read(text)) }
 
@@ -79,9 +79,9 @@ test "what can't be converted in full is refused" {
     == "2: expected a block, as in \"H S\", or END, but found \"H library sto-3g\""
   expect refusal("basis\nH S\n1 1\nend\nbasis\n")
     == "5: expected nothing after END, but found \"basis\""
-  expect refusal("ECP\nI nelec 28\nend\n").starts_with("1: effective core potentials")
+  expect refusal("ECP\nI nelec 28\nend\n") == "1: potentials have to follow the functions"
   expect refusal("cartesian\nbasis\nH S\n1 1\nend") == "1: expected BASIS, but found \"cartesian\""
-  expect refusal("basis\nI S\n1 1\nend\nECP\n").starts_with("5: effective core potentials")
+  expect refusal("basis\nI S\n1 1\nend\nECP\n") == "5: the file ends without END"
 }
 
 test "writes shared exponents once" {
@@ -101,4 +101,79 @@ test "writes shared exponents once" {
     END
 
     """
+}
+
+// The ECP line is line 7.
+fn with_potentials(body: Str) -> Text { "basis\nNa S\n1 1\nK S\n1 1\nend\nECP{body}" }
+
+test "reads a potential's items in any order, and its terms as they are" {
+  opening = each("", " print", " \"ecp basis\" NOPRINT", " mine")
+  items = """
+    Na P
+    2  0.66  2.3110
+    k UL
+    1  0.5  -1.25
+    Na NELEC 11
+    Na ul
+    2  1.0  0.0
+    na s
+    0  1.3D+01  10.8
+    2  40  -3
+    2  40  -3
+    K nelec 0
+    END
+    """
+  expect potentials_in(read(with_potentials("{opening}\n{items}"))) == [
+    ("Na", potential_of(11, ["2:1:0", "0:13:10.8 2:40:-3 2:40:-3", "2:0.66:2.311"])),
+    ("K", potential_of(0, ["1:0.5:-1.25"])),
+  ]
+}
+
+test "an empty ECP section means no potentials" {
+  expect potentials_in(read(with_potentials("\nEND"))) == []
+}
+
+test "a bad term is refused" {
+  (term, message) = each(
+    ("-1 1 1", "\"-1\" isn't a whole power of r, 0 or more"),
+    ("1.5 1 1", "\"1.5\" isn't a whole power of r, 0 or more"),
+    ("2 0.0 1", "the exponent 0.0 isn't positive"),
+    ("2 1 1x", "\"1x\" isn't a number"),
+    ("2 1", "expected a power, an exponent and a coefficient, but found \"2 1\""),
+    ("2 1 1 1", "expected a power, an exponent and a coefficient, but found \"2 1 1 1\""),
+  )
+  expect refusal(with_potentials("\nNa nelec 10\nNa ul\n{term}\nEND")) == "10: {message}"
+}
+
+test "a missing, repeated or extra part is refused" {
+  (labels, message) = each(
+    ("", "8: the potential has no local part"),
+    ("S", "8: the potential has no local part"),
+    ("ul P", "8: the potential has no s part"),
+    ("ul S ul", "13: the local part is given twice"),
+    ("S ul S", "13: the s part is given twice"),
+    ("ul SP", "11: \"SP\" isn't one of the orbital types SPDFGHIK"),
+    ("ul S P D F G H I", "8: the potential has more than 6 parts besides ul"),
+    ("ul S P D F G H", "it was accepted"),
+  )
+  parts = labels.words().map(label => "Na {label}\n2 1 1\n").join("")
+  expect refusal(with_potentials("\nNa nelec 10\n{parts}END")) == message
+}
+
+test "a bad ECP section is refused" {
+  sodium = "\nNa nelec 10\nNa ul\n2 1 1"
+  (body, message) = each(
+    ("\nNa ul\n2 1 1\nEND", "8: the potential has no nelec"),
+    ("\nNa nelec 10\nNa ul\nEND", "9: the part has no terms"),
+    ("\nNa nelec 12\nEND", "8: Na can have 0 to 11 core electrons, but not \"12\""),
+    ("\nNa nelec -1\nEND", "8: Na can have 0 to 11 core electrons, but not \"-1\""),
+    ("{sodium}{sodium}\nEND", "11: Na has two potentials"),
+    ("{sodium.replace("Na", "Cl")}\nEND", "8: Cl has a potential but no functions"),
+    ("{sodium}\nEND\nSO\nNa P\n2 1 1\nEND", "12: spin-orbit parts aren't supported"),
+    ("{sodium}\n", "10: the file ends without END"),
+    (" cartesian\nEND", "7: the option \"cartesian\" isn't supported"),
+    ("\nNa library lanl2dz_ecp\nEND", "8: expected \"Na nelec 10\", a part"),
+    ("\nEND\nECP{sodium}\nEND", "9: "),
+  )
+  expect refusal(with_potentials(body)).starts_with(message)
 }

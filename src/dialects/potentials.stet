@@ -1,0 +1,93 @@
+// What the dialects' readers have in common for effective core potentials.
+import big { Nat }
+import ../basis { BasisSet, Orbital }
+import ../elements { Element }
+import ../potential { Part, Potential, Term, highest_lmax }
+import ./reading { Line, Refusal }
+
+// A term's line has its power and then its exponent, and the coefficient at one end.
+pub type TermOrder = coefficient_last | coefficient_first
+
+fn read_term(line: Line, order: TermOrder) -> Term {
+  (power, exponent, coefficient) = match (order, line.words[..]) {
+    (:coefficient_last, [a, b, c]) => (a, b, c)
+    (:coefficient_first, [a, b, c]) => (b, c, a)
+    (:coefficient_last, _) => fail line.unexpected("a power, an exponent and a coefficient")
+    (:coefficient_first, _) => fail line.unexpected("a coefficient, a power and an exponent")
+  }
+
+  Term {
+    power: Nat.parse_decimal(power, max_digits: power.size)
+      else fail line.refusal("\"{power}\" isn't a whole power of r, 0 or more"),
+    exponent: line.read_exponent(exponent),
+    coefficient: line.read_number(coefficient),
+  }
+}
+
+pub fn read_part(header: Line, rows: [Line], order: TermOrder) -> Part {
+  if rows.is_empty() { fail header.refusal("the part has no terms") }
+  rows.map(row => read_term(row, order))
+}
+
+pub fn read_core(line: Line, word: Str, element: Element) -> Size {
+  electrons = Int(element) + 1
+  if word.to_u64() is some(core) and core <= electrons { return Int(core) }
+  fail line.refusal("{element.symbol} can have 0 to {electrons} core electrons, but not \"{word}\"")
+}
+
+// A part in a dialect that labels them. `orbital` is none for the local part.
+pub data Labeled { line_number: Int, orbital: Orbital?, terms: Part }
+
+// Puts the parts in order. There has to be one local part, one for each orbital type below lmax,
+// and no others.
+pub fn from_labeled(header: Line, core: Size, lmax: Int, labeled: [Labeled]) -> Potential {
+  require 0 <= lmax <= highest_lmax
+
+  local = only_part(header, labeled, none)
+  parts = List.filled_by(lmax, l => only_part(header, labeled, Orbital.all[l]))
+  for part in labeled {
+    if part.orbital is some(orbital) and Int(orbital) >= lmax {
+      message = "lmax is {lmax}, so the {orbital.name} part is extra"
+      fail Refusal { line_number: part.line_number, message }
+    }
+  }
+
+  Potential { core, local, parts }
+}
+
+fn only_part(header: Line, labeled: [Labeled], orbital: Orbital?) -> Part {
+  name = orbital?.name else "local"
+  matching = labeled.filter(part => part.orbital == orbital)
+  if matching.get(1) is some(again) {
+    fail Refusal { line_number: again.line_number, message: "the {name} part is given twice" }
+  }
+
+  first = matching.first() else fail header.refusal("the potential has no {name} part")
+  first.terms
+}
+
+// A file's potentials, each with the line where it begins.
+pub type Found = Map<Element, (Int, Potential)>
+
+pub fn add(edit found: Found, header: Line, element: Element, potential: Potential) {
+  if found.has(element) { fail defined_twice(header, element) }
+  found[element] = (header.number, potential)
+}
+
+pub fn defined_twice(header: Line, element: Element) -> Refusal {
+  header.refusal("{element.symbol} has two potentials")
+}
+
+pub fn spin_orbit(line: Line) -> Refusal { line.refusal("spin-orbit parts aren't supported") }
+
+// Gives each element its potential, once all of the file's functions have been read.
+pub fn attach(take set: BasisSet, found: Found) -> BasisSet {
+  for element, (line_number, _) in found {
+    if not set.has(element) {
+      fail Refusal { line_number, message: "{element.symbol} has a potential but no functions" }
+    }
+  }
+
+  for element, edit entry in set { entry.potential = found.get(element).map(placed => placed.1) }
+  set
+}
