@@ -35,6 +35,11 @@ pub fn read_core(line: Line, word: Str, element: Element) -> Size {
   fail line.refusal("{element.symbol} can have 0 to {electrons} core electrons, but not \"{word}\"")
 }
 
+pub fn read_lmax(line: Line, word: Str) -> Size {
+  if word.to_u64() is some(lmax) and lmax <= highest_lmax { return Int(lmax) }
+  fail line.refusal("lmax can be 0 to {highest_lmax}, but not \"{word}\"")
+}
+
 // A part in a dialect that labels them. `orbital` is none for the local part.
 pub data Labeled { line_number: Int, orbital: Orbital?, terms: Part }
 

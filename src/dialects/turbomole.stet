@@ -7,10 +7,20 @@
 //         1  p
 //          0.8    1.0
 //     *
+//     $ecp
+//     *
+//     na def2-ecp
+//     *
+//       ncore = 10   lmax = 0
+//     s
+//         -10.0     1    175.550259
+//     *
 //     $end
-import ../basis { BasisSet, Function }
+import ../basis { BasisSet, Function, Orbital }
 import ../elements { Element }
+import ../potential { Potential }
 import ./meaning { Parsed }
+import ./potentials { Found, Labeled }
 import ./reading { Line, Lines }
 import ./writing { Section }
 
@@ -37,7 +47,7 @@ pub fn read(text: Str) -> BasisSet {
   spec all = lines.all
   lines.require_word("$basis")
   lines.require_word("*")
-  while not lines.skip("$end") {
+  while lines.peek() is some(line) and not line.is_only("$ecp") and not line.is_only("$end") {
     invariant lines.all == all and meaning.has_no_empty_entry(set)
     invariant every element: Element {
       sections_from(all, 2, element) == meaning.joined(
@@ -47,14 +57,14 @@ pub fn read(text: Str) -> BasisSet {
     }
 
     header = lines.next("$end")
-    if header.starts_with("$ecp") { fail header.core_potential() }
     element = header.read_symbol(header.words[0])
     lines.require_word("*")
     reading.add_element(edit set, header, element, read_blocks(edit lines))
   }
 
+  found = read_potentials(edit lines)
   lines.require_end(after: "$end")
-  set
+  potentials.attach(set, found)
 }
 
 fn read_blocks(edit lines: Lines) -> List<Function> {
@@ -87,6 +97,62 @@ fn read_block(edit lines: Lines) -> List<Function> {
     header,
     reading.read_block(header, [orbital], lines.counted_rows(header, count)),
   )
+}
+
+// Reads the $ecp section, if there is one, and then $end.
+fn read_potentials(edit lines: Lines) -> Found {
+  var found = Found()
+  if not lines.skip("$ecp") or not lines.skip("*") {
+    lines.require_word("$end")
+    return found
+  }
+
+  while not lines.skip("$end") {
+    header = lines.next("$end")
+    element = header.read_symbol(header.words[0])
+    lines.require_word("*")
+    potentials.add(edit found, header, element, read_potential(edit lines, element))
+  }
+
+  found
+}
+
+fn read_potential(edit lines: Lines, element: Element) -> Potential {
+  header = lines.next("ncore and lmax")
+  (core_word, lmax_word) =
+    counts_in(header) else fail header.unexpected("counts, as in \"ncore = 10 lmax = 2\"")
+  core = potentials.read_core(header, core_word, element)
+  lmax = potentials.read_lmax(header, lmax_word)
+  var labeled = List<Labeled>()
+  while not lines.skip("*") { labeled.push(read_part(edit lines, Orbital.all[lmax])) }
+  potentials.from_labeled(header, core, lmax, labeled)
+}
+
+// Returns the words for ncore and lmax. The spaces around an equals sign are optional.
+fn counts_in(header: Line) -> (Text, Text)? {
+  spaced = header.words.join(" ").lower_ascii().replace("=", " = ")
+  ["ncore", "=", core, "lmax", "=", lmax] = spaced.words().list() else return none
+  (core, lmax)
+}
+
+// `local` is the orbital type whose l is lmax.
+fn read_part(edit lines: Lines, local: Orbital) -> Labeled {
+  header = lines.next("*")
+  var orbital: Orbital? = none
+  if not header.is_only(local.name) {
+    orbital = orbital_in(header, local)
+      else fail header.unexpected("a part of a potential whose local part is {local.name}, or *")
+  }
+
+  terms = potentials.read_part(header, lines.rows(), :coefficient_first)
+  Labeled { line_number: header.number, orbital, terms }
+}
+
+// Reads a label such as "s-d".
+fn orbital_in(header: Line, local: Orbital) -> Orbital? {
+  (first, rest) = header.words[0].cut('-')
+  if header.words.size > 1 or reading.orbital_named(try rest, letters) != local { return none }
+  reading.orbital_named(first, letters)
 }
 
 // The grammar. This is what the sections from `at` to the end of the file give the element.
