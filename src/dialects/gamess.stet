@@ -5,9 +5,16 @@
 //     L   1
 //     1     0.1687144    1.0    1.0
 //     $END
+//     $ECP
+//     NA-ECP GEN 10 0
+//     1 ----- s potential -----
+//         -10.0     1    175.550259
+//     $END
 import ../basis { BasisSet, Function, Orbital }
 import ../elements { Element }
+import ../potential { Part, Potential }
 import ./meaning { Parsed }
+import ./potentials { Found }
 import ./reading { Line, Lines }
 import ./writing { Section }
 
@@ -40,8 +47,9 @@ pub fn read(text: Str) -> BasisSet {
     reading.add_element(edit set, header, element, read_blocks(edit lines))
   }
 
+  found = read_potentials(edit lines)
   lines.require_end(after: "$END")
-  set
+  potentials.attach(set, found)
 }
 
 fn element_in(header: Line) -> Element? { elements.with_name(header.words.join(" ")) }
@@ -94,6 +102,44 @@ fn without_row_numbers(lines: [Line]) -> List<Line> {
   }
 
   rows
+}
+
+fn read_potentials(edit lines: Lines) -> Found {
+  var found = Found()
+  if not lines.skip("$ECP") { return found }
+  while not lines.skip("$END") {
+    header = lines.next("$END")
+    element = owner_of(header.words[0])
+      else fail header.unexpected("a potential's name, as in NA-ECP, or $END")
+    potentials.add(edit found, header, element, read_potential(edit lines, header, element))
+  }
+
+  found
+}
+
+// A potential's name begins with its element's symbol and a hyphen.
+fn owner_of(name: Str) -> Element? {
+  (symbol, some(_)) = name.cut('-') else return none
+  elements.with_symbol(symbol)
+}
+
+fn read_potential(edit lines: Lines, header: Line, element: Element) -> Potential {
+  if header.words.size != 4 or not header.words[1].equals_no_case_ascii("GEN") {
+    fail header.unexpected("a potential in full, as in \"NA-ECP GEN 10 2\"")
+  }
+
+  core = potentials.read_core(header, header.words[2], element)
+  lmax = potentials.read_lmax(header, header.words[3])
+  local = read_part(edit lines)
+  var parts = List<Part>()
+  for _ in 0..lmax { parts.push(read_part(edit lines)) }
+  Potential { core, local, parts }
+}
+
+// The part's title follows its count, on the same line.
+fn read_part(edit lines: Lines) -> Part {
+  header = lines.next("a part of the potential")
+  potentials.read_counted_part(edit lines, header, :coefficient_first)
 }
 
 // The grammar. This is what the sections from `at` to the end of the file give the element.

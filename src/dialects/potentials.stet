@@ -2,8 +2,9 @@
 import big { Nat }
 import ../basis { BasisSet, Orbital }
 import ../elements { Element }
+import ../number { Number }
 import ../potential { Part, Potential, Term, highest_lmax }
-import ./reading { Line, Refusal }
+import ./reading { Line, Lines, Refusal }
 
 // A term's line has its power and then its exponent, and the coefficient at one end.
 pub type TermOrder = coefficient_last | coefficient_first
@@ -27,6 +28,32 @@ fn read_term(line: Line, order: TermOrder) -> Term {
 pub fn read_part(header: Line, rows: [Line], order: TermOrder) -> Part {
   if rows.is_empty() { fail header.refusal("the part has no terms") }
   rows.map(row => read_term(row, order))
+}
+
+// Reads the terms under a line that begins with their count.
+pub fn read_counted_part(edit lines: Lines, header: Line, order: TermOrder) -> Part {
+  declared = header.words[0].to_u64() else fail header.unexpected("a count of terms")
+  var rows = List<Line>()
+
+  // Where a term is due, one with a typo is taken too, so that the refusal points at the typo.
+  while lines.peek() is some(line)
+      and (has_only_numbers(line)
+        or rows.size < declared and line.is_row() and line.words.size == 3) {
+    rows.push(lines.next("a term"))
+  }
+
+  if rows.size != declared {
+    fail header.refusal(
+      "the part's count is {declared}, but it has {rows.size.with_noun("term", "terms")}"
+    )
+  }
+
+  read_part(header, rows, order)
+}
+
+// This tells a term from a title, which may begin with a number, and from a count.
+pub fn has_only_numbers(line: Line) -> Bool {
+  line.words.size > 1 and line.words.all(word => Number.parse(word) is not none)
 }
 
 pub fn read_core(line: Line, word: Str, element: Element) -> Size {
