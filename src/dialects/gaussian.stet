@@ -4,12 +4,20 @@
 //     SP    1   1.00
 //           0.1687144   1.0   1.0
 //     ****
+//
+//     Na     0
+//     Na-ECP 0 10
+//     s potential
+//       1
+//          1    175.550259    -10.0
 import ../basis { BasisSet, Exponent, Function, Orbital }
 import ../blocks { Block, Row }
 import ../elements { Element }
 import ../number { Number }
+import ../potential { Part, Potential }
 import ../value
 import ./meaning { Parsed }
+import ./potentials { Found }
 import ./reading { Line, Lines }
 import ./writing { Section }
 
@@ -29,7 +37,7 @@ pub fn read(text: Str) -> BasisSet {
   spec all = lines.all
   harmonics = lines.harmonics()  // Psi4 adds this line, which Gaussian itself doesn't accept.
   _ = lines.skip(separator)
-  while lines.peek() is not none {
+  while lines.peek() is not none and not begins_potential(lines.all, lines.position) {
     invariant lines.all == all and meaning.has_no_empty_entry(set)
     invariant every element: Element {
       file_gives(all, element) == meaning.joined(
@@ -43,7 +51,12 @@ pub fn read(text: Str) -> BasisSet {
     add_elements(edit set, header, named, read_blocks(edit lines))
   }
 
-  basis.with_harmonics(set, harmonics)
+  found = read_potentials(edit lines)
+  if not found.is_empty() and not reading.unended_line(text).cut('!').0.is_blank() {
+    fail potentials.cut_short(lines)
+  }
+
+  potentials.attach(basis.with_harmonics(set, harmonics), found)
 }
 
 fn add_elements(edit set: BasisSet, header: Line, named: [Element], functions: [Function]) {
@@ -106,7 +119,6 @@ fn read_block(edit lines: Lines) -> List<Function> {
   }
 
   header = lines.next(separator)
-  if header.words[0].upper_ascii().ends_with("-ECP") { fail header.core_potential() }
   [kind, count, scale_word, ..] =
     header.words else fail header.unexpected("a block, as in \"S 3 1.00\", or {separator}")
 
@@ -169,6 +181,57 @@ fn scaled(exponent: Exponent, scale: Number) -> Exponent? {
     exponent.value().times(exact_square),
   )
   Exponent.of(product)
+}
+
+// Functions and a potential begin with the same line, which is at `at`. A potential's name may be
+// any word, even S, but no row of numbers follows it, as one does a block's header.
+fn begins_potential(lines: [Line], at: Size) -> Bool {
+  second = lines.get(at + 1) else return false
+  if second.words[0].upper_ascii().contains("ECP") { return true }
+  [_, _, core] = second.words else return false
+  core.to_u64() is not none
+    and not (lines.get(at + 2) is some(third) and potentials.has_only_numbers(third))
+}
+
+// They go on to the end of the file.
+fn read_potentials(edit lines: Lines) -> Found {
+  var found = Found()
+  while lines.peek() is not none { read_potential(edit lines, edit found) }
+  found
+}
+
+fn read_potential(edit lines: Lines, edit found: Found) {
+  is_potential = begins_potential(lines.all, lines.position)
+  header = lines.next("an element")
+  named = read_elements(header)
+  counts = lines.next("a potential")
+  if not is_potential or counts.words.size != 3 {
+    fail counts.unexpected("a potential, as in \"Na-ECP 2 10\"")
+  }
+
+  lmax = potentials.read_lmax(counts, counts.words[1])
+  local = read_part(edit lines)
+  var parts = List<Part>()
+  for _ in 0..lmax { parts.push(read_part(edit lines)) }
+  for element in named {
+    core = potentials.read_core(counts, counts.words[2], element)
+    own = Potential { core, local: copy local, parts: copy parts }
+    potentials.add(edit found, header, element, own)
+  }
+}
+
+fn read_part(edit lines: Lines) -> Part {
+  if not has_blank_title(lines.all, lines.position) { _ = lines.next("a part of the potential") }
+  header = lines.next("a count of terms")
+  if header.words.size > 1 { fail header.unexpected("a count of terms") }
+  potentials.read_counted_part(edit lines, header, :coefficient_last)
+}
+
+// A title that's blank, or only a comment, isn't among the lines, so the one at `at` is the count.
+fn has_blank_title(lines: [Line], at: Size) -> Bool {
+  0 < at < lines.size - 1
+    and lines[at - 1].number < lines[at].number - 1
+    and potentials.has_only_numbers(lines[at + 1])
 }
 
 // The grammar. This is what the file gives the element.

@@ -1,5 +1,5 @@
 import ../dialect { Style }
-import ../samples { contents, functions, refusal_from, small_set }
+import ../samples { contents, functions, potential_of, potentials_in, refusal_from, small_set }
 
 fn refusal(text: Str) -> Text { refusal_from(() => read(text)) }
 
@@ -59,7 +59,7 @@ test "a bad section is refused" {
   expect refusal("Xx 0\n****") == "1: \"Xx\" isn't an element"
   expect refusal("H 0\nS 1 1.00\n1 1\n****\n".repeat(2)) == "5: H is defined twice"
   expect refusal("H 0\nK 1 1.00\n1 1\n****") == "2: \"K\" isn't one of the orbital types SPDFGHIJ"
-  expect refusal("RB 0\nRB-ECP 3 28\n").starts_with("2: effective core potentials")
+  expect refusal("RB 0\nRB-ECP 3 28\n") == "2: the file ends without a part of the potential"
 }
 
 test "a scale factor multiplies the exponents by its square, exactly" {
@@ -94,4 +94,66 @@ test "writes combined blocks, with the decimal points lined up" {
     ****
 
     """
+}
+
+// The potentials begin on line 5.
+fn with_potentials(body: Str) -> Text { "Na S 0\nS 1 1\n1 1\n****\n{body}" }
+
+test "reads a potential's parts by their position, whatever its name and their titles say" {
+  name = each("NA-ECP", "ECP10MWB", "LANL2DZ", "S", "SP")
+  title = each("p-d potential", "--- ul ---", "3 terms", "1", "S 0", "****", "", "! A comment")
+  body = """
+
+    S     0
+    {name}     2     10
+    {title}
+      2
+    1    175.55    -10.0
+    2     35.05      0.0
+    {title}
+      1
+    2  0.4D+01  3
+    {title}
+      1
+    0  1257.26  5
+
+    """
+  set = read(with_potentials(body))
+  expect potentials_in(set)
+    == [("S", potential_of(10, ["1:175.55:-10 2:35.05:0", "2:4:3", "0:1257.26:5"]))]
+  expect contents(set) == contents(read(with_potentials("")))
+}
+
+test "several elements can share a potential" {
+  shared = potential_of(10, ["2:1:3"])
+  expect potentials_in(read(with_potentials("-S -Na 0\nECP 0 10\ns\n1\n2 1 3\n")))
+    == [("Na", shared), ("S", shared)]
+}
+
+test "the last term has to end with a line ending" {
+  text = with_potentials("Na 0\nECP 0 10\ns\n1\n2 1 3")
+  expect read(text + each("\n", "\r", "\r\n", " ! a\n", "\n  ", "\n! a")).size == 2
+  expect refusal(text + each("", " ", " ! a"))
+    == "9: the last term has no line ending, so the potential may be cut short"
+}
+
+test "a bad potential is refused" {
+  sodium = "Na 0\nNa-ECP 1 10\np\n1\n2 1 3\ns-p\n1\n2 4 5\n"
+  (body, message) = each(
+    (sodium.replace("p\n1\n2 1", "p\n2\n2 1"), "8: the part's count is 2, but it has 1 term"),
+    (sodium.replace("s-p", "2 6 7\ns-p"), "8: the part's count is 1, but it has 2 terms"),
+    (sodium.replace("s-p", "2 6 7\n"), "8: the part's count is 1, but it has 2 terms"),
+    (sodium.replace("s-p\n", ""), "11: expected a count of terms, but found \"2 4 5\""),
+    (sodium.replace("1 10", "2 10"), "12: the file ends without a part of the potential"),
+    (sodium.replace("1 10", "2 10") + sodium, "14: expected a count of terms"),
+    (sodium.replace("1 10", "0 10"), "10: expected an element"),
+    (sodium.replace("1 10", "7 10"), "6: lmax can be 0 to 6, but not \"7\""),
+    (sodium.replace("1 10", "1 12"), "6: Na can have 0 to 11 core electrons, but not \"12\""),
+    (sodium.replace("Na 0", "Cl 0"), "5: Cl has a potential but no functions"),
+    (sodium.repeat(2), "13: Na has two potentials"),
+    (sodium + "H 0\nS 1 1.00\n1 1\n****\n", "14: expected a potential"),
+    ("Na 0\nLANL2DZ\n", "6: expected a block"),
+    (sodium + "S 0\nLANL2DZ\n", "14: expected a potential"),
+  )
+  expect refusal(with_potentials(body)).starts_with(message)
 }

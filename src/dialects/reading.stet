@@ -37,6 +37,12 @@ pub fn split_lines(text: Str) -> List<Str> {
   text.lines().flat_map(line => line.split('\r').list())
 }
 
+// Returns what follows the last line ending, which is empty if the text ends with one.
+pub fn unended_line(text: Str) -> Str {
+  after_lf = text.cut_last('\n').1 else text
+  after_lf.cut_last('\r').1 else after_lf
+}
+
 // The lines of a file, and how many of them have been read.
 pub type Lines { pub readonly all: List<Line>, pub readonly position: Size = 0, last_number: Int }
   claim @position <= @all.size
