@@ -53,7 +53,7 @@ pub fn read(text: Str) -> BasisSet {
 
   found = read_potentials(edit lines)
   if not found.is_empty() and not reading.unended_line(text).cut('!').0.is_blank() {
-    fail potentials.cut_short(lines)
+    fail potentials.cut_short(lines, "line ending")
   }
 
   potentials.attach(basis.with_harmonics(set, harmonics), found)

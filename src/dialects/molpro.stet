@@ -4,12 +4,17 @@
 //     basis={
 //     s, H, 13.01, 1.962, 0.4446, 0.122
 //     c, 1.3, 0.019685, 0.137977, 0.478148
+//     ECP, H, 0, 0;
+//     1;
+//     1, 21.24, -0.5;
 //     }
 import ../basis { BasisSet, Exponent, Function, Harmonics, Orbital, Primitive }
 import ../blocks { Block }
 import ../elements { Element }
 import ../number { Number }
+import ../potential { Part, Potential }
 import ./meaning { Parsed }
+import ./potentials { Found }
 import ./reading { Line, Lines, Refusal }
 import ./writing { Section }
 
@@ -31,7 +36,7 @@ pub fn read(text: Str) -> BasisSet {
   }
 
   spread = with_braces_apart(text)
-  var cards = cards_in(spread), set = BasisSet()
+  var cards = cards_in(spread), set = BasisSet(), found = Found()
   spec all = cards.all
   harmonics = cards.harmonics()
   cards.require_word("basis")
@@ -45,8 +50,12 @@ pub fn read(text: Str) -> BasisSet {
       )
     }
 
+    if is_at_potential(cards) {
+      read_potential(edit cards, edit found)
+      continue
+    }
+
     header = next_card(edit cards)
-    if header.starts_with("ecp") { fail header.core_potential() }
     if header.words.size < 3 {
       fail header.unexpected("exponents, as in \"s, H, 1.2, 0.3\"")
     }
@@ -55,8 +64,19 @@ pub fn read(text: Str) -> BasisSet {
     reading.add_functions(edit set, element, read_functions(header, edit cards))
   }
 
-  cards.require_end(after: "}")
-  basis.with_harmonics(set, harmonics)
+  is_closed = not is_at_potential(cards)
+  while is_at_potential(cards) { read_potential(edit cards, edit found) }
+  cards.require_end(after: if is_closed { "}" } else { "the last potential" })
+  if not is_closed and has_unended_card(text) {
+    fail potentials.cut_short(cards, "semicolon or line ending")
+  }
+
+  potentials.attach(basis.with_harmonics(set, harmonics), found)
+}
+
+fn has_unended_card(text: Str) -> Bool {
+  line = reading.unended_line(text).cut('!').0
+  not (line.cut_last(';').1 else line).is_blank()
 }
 
 // Each brace becomes a card of its own.
@@ -202,6 +222,38 @@ fn read_contraction(card: Line, exponent_count: Size) -> (Range, List<Number>) {
   }
 
   (range, weights)
+}
+
+fn is_at_potential(cards: Lines) -> Bool { cards.peek() is some(card) and card.starts_with("ecp") }
+
+// Here a card that begins with a number is a count or a term, and doesn't continue the one before.
+fn read_potential(edit cards: Lines, edit found: Found) {
+  header = cards.next("a potential")
+  if not 4 <= header.words.size <= 5 {
+    fail header.unexpected("a potential in full, as in \"ECP, Na, 10, 2\"")
+  }
+
+  element = header.read_symbol(header.words[1])
+  core = potentials.read_core(header, header.words[2], element)
+  lmax = potentials.read_lmax(header, header.words[3])
+  if header.words.get(4) is some(word) and not header.read_number(word).is_zero() {
+    fail potentials.spin_orbit(header)
+  }
+
+  local = read_part(edit cards)
+  var parts = List<Part>()
+  for _ in 0..lmax { parts.push(read_part(edit cards)) }
+  if cards.peek() is some(card) and card.is_row() {
+    fail card.refusal("lmax is {lmax}, so this part is extra")
+  }
+
+  potentials.add(edit found, header, element, Potential { core, local, parts })
+}
+
+fn read_part(edit cards: Lines) -> Part {
+  header = cards.next("a part of the potential")
+  if header.words.size > 1 { fail header.unexpected("a count of terms") }
+  potentials.read_counted_part(edit cards, header, :coefficient_last)
 }
 
 // The grammar. This is what the file gives the element.

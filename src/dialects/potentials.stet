@@ -113,9 +113,9 @@ pub fn defined_twice(header: Line, element: Element) -> Refusal {
 pub fn spin_orbit(line: Line) -> Refusal { line.refusal("spin-orbit parts aren't supported") }
 
 // With no closing line, a last term that's cut inside a number would look whole.
-pub fn cut_short(lines: Lines) -> Refusal {
+pub fn cut_short(lines: Lines, ending: Str) -> Refusal {
   last = lines.all.last() else panic("a potential has lines")
-  last.refusal("the last term has no line ending, so the potential may be cut short")
+  last.refusal("the last term has no {ending}, so the potential may be cut short")
 }
 
 // Gives each element its potential, once all of the file's functions have been read.

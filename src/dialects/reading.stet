@@ -98,7 +98,6 @@ pub fn Lines.require_word(edit self, word: Str) {
 // Refuses anything that follows the set, since the output would silently lack it.
 pub fn Lines.require_end(self, after: Str) {
   line = @peek() else return
-  if line.starts_with("ecp") or line.starts_with("$ecp") { fail line.core_potential() }
   fail line.unexpected("nothing after {after}")
 }
 
@@ -228,8 +227,4 @@ pub fn add_functions(edit set: BasisSet, element: Element, take functions: List<
   claim meaning.is_extended(old set, set, element, old functions)
 
   set.get_or_insert(element, Entry { functions: [] }).functions.append(functions)
-}
-
-pub fn Line.core_potential(self) -> Refusal {
-  @refusal("effective core potentials aren't supported, and the set would be wrong without them")
 }
