@@ -78,7 +78,8 @@ pub fn write(set: BasisSet, style: Style) -> Text {
   }
 
   sections = set.map((element, entry) => {
-    Section { element, blocks: layout.arrange(entry.functions, style.layout) }
+    blocks = layout.arrange(entry.functions, style.layout)
+    Section { element, blocks, potential: entry.potential }
   })
 
   text = match style.dialect {
@@ -90,7 +91,7 @@ pub fn write(set: BasisSet, style: Style) -> Text {
   }
 
   if not defines(text, set, style.dialect) {
-    panic("the output doesn't define the functions that were read")
+    panic("the output doesn't define the functions and potentials that were read")
   }
 
   text
@@ -125,8 +126,24 @@ fn defines(text: Str, set: BasisSet, dialect: Dialect) -> Bool {
     }
   }
 
+  // Each element has just its own potential, with every term in its place.
+  claim if result {
+    read(text) returns written and every element, entry in set {
+      written.get(element) is some(again) and again.potential == entry.potential
+    }
+  }
+
   written = read(text) catch Refusal(_) { return false }
-  compare.differences(written, set).is_empty() and keeps_harmonics(written, set, dialect)
+  compare.differences(written, set).is_empty()
+    and keeps_harmonics(written, set, dialect)
+    and keeps_potentials(written, set)
+}
+
+// To `compare`, the order of a part's terms doesn't matter, and nor do those that are zero.
+fn keeps_potentials(written: BasisSet, set: BasisSet) -> Bool {
+  set.all(
+    (element, entry) => written.get(element) is some(again) and again.potential == entry.potential
+  )
 }
 
 // To `compare`, a set that doesn't say spherical or cartesian is the same as either kind. But an

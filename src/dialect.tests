@@ -1,6 +1,8 @@
 import ./basis { Entry, Harmonics }
 import ./elements { Element }
-import ./samples { SampleFunction, refusal_from, set_of, small_set }
+import ./samples {
+  SampleFunction, SamplePotential, cored_set, potential_of, refusal_from, set_of, small_set,
+}
 
 fn every_style() -> List<Style> {
   Dialect.all.flat_map(dialect => dialect.layouts().map(layout => Style { dialect, layout }))
@@ -165,4 +167,90 @@ test "a row that's lost or repeated is refused wherever rows are counted" {
 
 test "a refusal quotes only the start of a long line" {
   expect refusal_from(() => read("é".repeat(1000))).ends_with("found \"{"é".repeat(80)}...\"")
+}
+
+test "any potentials survive any chain of dialects and layouts" (
+  entries: List<(Element, SamplePotential?)>,
+  chain: List<u8>,
+) {
+  var original = small_set()
+  for (element, sample) in entries {
+    original[element] = Entry {
+      functions: samples.functions(["s 1:1"]),
+      potential: sample.map(drawn => drawn.potential_for(element)),
+    }
+  }
+
+  styles = every_style()
+  var set = original
+  for style in chain.first_items(5).map(at => styles[Int(at) % styles.size]) + styles {
+    set = read(write(set, style))
+    expect set == original and set.keys() == original.keys()
+  }
+}
+
+test "every element can have a potential, up to all of its electrons and the highest lmax" {
+  var set = set_of(Element.all.map(element => (element, ["s 1:1"])))
+  for at, element in Element.all {
+    set[element].potential = potential_of(at + 1, List.filled(at % 7 + 1, "2:1:1"))
+  }
+
+  for style in every_style() { expect read(write(set, style)) == set }
+}
+
+test "the check on the output notices a potential that's lost, moved, reordered or tidied" {
+  var set = set_of([(:hydrogen, ["s 1:1"]), (:helium, ["s 1:1"])])
+  set[:helium].potential = potential_of(0, ["2:1:0 2:3:4 1:5:6"])
+  text = "basis=\{s,H,1;s,He,1;ecp,He,0,0;3;2,1,0;2,3,4;1,5,6}"
+  expect defines(text, set, :molpro)
+  (right, wrong) = each(
+    ("ecp,He,0,0;3;2,1,0;2,3,4;1,5,6", ""),
+    ("ecp,He", "ecp,H"),
+    ("2,3,4;1,5,6", "1,5,6;2,3,4"),
+    ("3;2,1,0", "2"),
+  )
+  expect not defines(text.replace(right, wrong), set, :molpro)
+}
+
+// Returns `cored_set` in each dialect, and in Molpro's again with its potentials after the braces.
+fn cored_texts() -> List<Text> {
+  texts = Dialect.all.map(dialect => write(cored_set(), Style { dialect, layout: :separate }))
+  molpro_text = write(cored_set(), Style { dialect: :molpro, layout: :separate })
+  texts + [molpro_text.replace("}\n", "").replace("ECP, H", "}\nECP, H")]
+}
+
+test "a file that's cut short is refused, unless the cut is just before a potential" {
+  text = each(cored_texts())
+  whole = cored_set()
+  for size in 0..text.trim_end().size {
+    set = read(text[..size]) catch Refusal(_) { continue }
+    next = text[size..].words().first() else ""
+    expect next is "ECP" | "$ECP" | "ECP," or next is "H" | "C" and detect(text) is :gaussian
+    for element, entry in set {
+      expect entry.functions == whole[element].functions
+      expect entry.potential is none or entry.potential == whole[element].potential
+    }
+  }
+}
+
+test "a line of a potential that's lost or repeated is refused" {
+  text = each(cored_texts())
+  lines = text.lines()
+  first =
+    lines.find_where(line => line.lower_ascii().contains("ecp")) else panic("it has potentials")
+  for at in first..lines.size {
+    // These two don't count their terms, and NWChem's lmax is however many parts it has.
+    if detect(text) is :nwchem | :turbomole and lines[at].contains(".") { continue }
+    if lines[at] == "C    P" { continue }
+    expect read((lines[..at] + lines[at + 1..]).join("\n") + "\n") fails Refusal { .. }
+    expect read((lines[..=at] + lines[at..]).join("\n") + "\n") fails Refusal { .. }
+  }
+}
+
+test "comments, blank lines, tabs and line endings change no potential" {
+  text = each(cored_texts())
+  ending = each("\r\n", "\r", "\n\n \t\n", "COMMENT 9 9\n", "\nCOMMENT9 9; 9\n")
+  comment = if detect(text) is :nwchem | :turbomole { "#" } else { "!" }
+  expect read(text.replace(" ", " \t").replace("\n", ending.replace("COMMENT", comment)))
+    == cored_set()
 }

@@ -134,20 +134,18 @@ fn refuse_stdin_twice(inputs: [cli.FileOrDash]) {
 }
 
 fn Output.write(self, take given: BasisSet) {
-  // The set keeps every function, and only --harmonics can give an element a new word.
+  // The set keeps every function and potential, and only --harmonics can give an element a new
+  // word.
   claim before dialect.write(set, _) {
     set.keys() == given.keys() and every element, entry in set {
       given.get(element) is some(was)
         and entry.functions == was.functions
+        and entry.potential == was.potential
         and (entry.harmonics == was.harmonics or entry.harmonics == @harmonics)
     }
   }
 
   set = basis.with_harmonics(given, @harmonics)
-  if set.any((_, entry) => entry.potential is not none) {
-    fail Trouble { message: "potentials can't be written yet" }
-  }
-
   text = dialect.write(set, @style()) catch MixedHarmonics(mixed) {
     reason = match mixed {
       :both_kinds => "the set is partly spherical and partly cartesian"

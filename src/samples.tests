@@ -60,6 +60,31 @@ pub fn SampleFunction.function(self) -> Function {
   function("{@orbital.name} {terms.join(" ")}")
 }
 
+// A power may be too large for any integer type.
+pub table SamplePower | word: Str {
+  zero                | "0"
+  two                 | "2"
+  huge                | "123456789012345678901234567890"
+}
+
+// A term with no coefficient has a zero.
+pub data SampleTerm { power: SamplePower, exponent: SampleExponent, coefficient: SampleWeight? }
+pub data SamplePart { first: SampleTerm, rest: List<SampleTerm> } where rest.size <= 2
+
+pub data SamplePotential { core: u8, local: SamplePart, parts: List<SamplePart> }
+  where parts.size <= 6
+
+fn SamplePart.text(self) -> Text {
+  ([@first] + @rest)
+    .map(term => "{term.power.word}:{term.exponent.word}:{term.coefficient?.word else "0"}")
+    .join(" ")
+}
+
+pub fn SamplePotential.potential_for(self, element: Element) -> Potential {
+  parts = ([@local] + @parts).map(part => part.text())
+  potential_of(Int(@core) % (Int(element) + 2), parts.map(part => part[..]))
+}
+
 // Returns each element's symbol and functions, in order.
 pub fn contents(set: BasisSet) -> List<(Text, List<Function>)> {
   set.map((element, entry) => ("{element.symbol}", entry.functions))
@@ -86,4 +111,13 @@ pub fn small_set() -> BasisSet {
     (:hydrogen, ["s 13.01:0.02 0.122:0.5", "s 0.122:1"]),
     (:carbon, ["s 7.87:-0.119 0.5:1.1", "p 7.87:0.07 0.5:0.74", "d 0.8:1"]),
   ])
+}
+
+// The same with two potentials, one of which has a zero, a repeat and terms that aren't in order.
+pub fn cored_set() -> BasisSet {
+  var set = small_set()
+  set[:hydrogen].potential = potential_of(0, ["1:21.25:-0.125"])
+  set[:carbon].potential =
+    potential_of(2, ["2:1:0", "2:0.5:-1.5 0:13.75:10.25 2:0.5:-1.5", "1:3:4.75"])
+  set
 }

@@ -199,5 +199,19 @@ pub fn write(sections: [Section]) -> Text {
     text.add("\n")  // GAMESS ends an element's functions at a blank line.
   }
 
+  text + "$END\n" + potentials_group(writing.potentials_in(sections))
+}
+
+fn potentials_group(listed: [(Element, Potential)]) -> Text {
+  if listed.is_empty() { return "" }
+  var text = "\n$ECP\n"
+  for (element, potential) in listed {
+    text.add("{element.symbol.upper_ascii()}-ECP GEN {potential.core} {potential.lmax()}\n")
+    for (label, terms) in writing.labeled_parts(potential) {
+      text.add("{terms.size} ----- {label} potential -----\n")
+      text.add(writing.term_lines(terms, :coefficient_first))
+    }
+  }
+
   text + "$END\n"
 }

@@ -301,5 +301,14 @@ pub fn write(sections: [Section]) -> Text {
     text.add("{separator}\n")
   }
 
+  for at, (element, potential) in writing.potentials_in(sections) {
+    if at == 0 { text.add("\n") }  // Gaussian ends the functions at a blank line.
+    text.add("{element.symbol}     0\n{element.symbol}-ECP {potential.lmax()} {potential.core}\n")
+    for (label, terms) in writing.labeled_parts(potential) {
+      text.add("{label} potential\n  {terms.size}\n")
+      text.add(writing.term_lines(terms, :coefficient_last))
+    }
+  }
+
   text
 }

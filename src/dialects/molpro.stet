@@ -376,6 +376,16 @@ pub fn write(sections: [Section], harmonics: Harmonics?) -> Text {
     }
   }
 
+  for (element, potential) in writing.potentials_in(sections) {
+    text.add("ECP, {element.symbol}, {potential.core}, {potential.lmax()};\n")
+    for (_, terms) in writing.labeled_parts(potential) {
+      text.add("{terms.size};\n")
+      for term in terms {
+        text.add("{term.power}, {term.exponent}, {term.coefficient};\n")
+      }
+    }
+  }
+
   text + "}\n"
 }
 

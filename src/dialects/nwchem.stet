@@ -213,5 +213,21 @@ pub fn write(sections: [Section], harmonics: Harmonics?) -> Text {
     }
   }
 
+  text + "END\n" + potentials_section(writing.potentials_in(sections))
+}
+
+fn potentials_section(listed: [(Element, Potential)]) -> Text {
+  if listed.is_empty() { return "" }
+  var text = "\nECP\n"
+  for (element, potential) in listed {
+    symbol = element.symbol.pad_end(4)
+    text.add("{symbol} nelec {potential.core}\n{symbol} ul\n")
+    text.add(writing.term_lines(potential.local, :coefficient_last))
+    for l, terms in potential.parts {
+      text.add("{symbol} {writing.letter(Orbital.all[l], letters)}\n")
+      text.add(writing.term_lines(terms, :coefficient_last))
+    }
+  }
+
   text + "END\n"
 }

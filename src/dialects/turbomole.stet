@@ -199,5 +199,16 @@ pub fn write(sections: [Section], name: SetName) -> Text {
     text.add("*\n")
   }
 
+  for at, (element, potential) in writing.potentials_in(sections) {
+    if at == 0 { text.add("$ecp\n*\n") }
+    text.add("{element.symbol.lower_ascii()} {name}-ecp\n*\n")
+    text.add("  ncore = {potential.core}   lmax = {potential.lmax()}\n")
+    for (label, terms) in writing.labeled_parts(potential) {
+      text.add("{label}\n{writing.term_lines(terms, :coefficient_first)}")
+    }
+
+    text.add("*\n")
+  }
+
   text + "$end\n"
 }

@@ -2,9 +2,23 @@
 import ../basis { Orbital }
 import ../blocks { Block }
 import ../elements { Element }
+import ../potential { Part, Potential, Term }
+import ./potentials { TermOrder }
 
-// An element's functions, arranged in blocks that the dialect can write.
-pub data Section { element: Element, blocks: List<Block> }
+// An element's functions, arranged in blocks that the dialect can write, and its potential.
+pub data Section { element: Element, blocks: List<Block>, potential: Potential? }
+
+pub fn potentials_in(sections: [Section]) -> List<(Element, Potential)> {
+  sections.filter_map(section => (section.element, try section.potential))
+}
+
+// Returns the local part and then the others, with labels such as "d", "s-d" and "p-d".
+pub fn labeled_parts(potential: Potential) -> List<(Text, Part)> {
+  local = Orbital.all[potential.lmax()].name
+  var labeled: List<(Text, Part)> = [(local, potential.local)]
+  for l, part in potential.parts { labeled.push(("{Orbital.all[l].name}-{local}", part)) }
+  labeled
+}
 
 // `letters` has the dialect's letter for each orbital type, in order.
 pub fn letter(orbital: Orbital, letters: Str) -> Text { letters[Int(orbital)..=Int(orbital)] }
@@ -25,6 +39,17 @@ pub fn row_lines(block: Block) -> List<Text> {
   }
 
   lines.map(line => "{line.trim_end()}\n")
+}
+
+// Returns a line for each term, laid out as rows are.
+pub fn term_lines(terms: [Term], order: TermOrder) -> Text {
+  var lines: List<Text> = List.filled(terms.size, "")
+  coefficients = terms.map(term => term.coefficient.text())
+  if order is :coefficient_first { add_column(edit lines, coefficients) }
+  add_column(edit lines, terms.map(term => term.power.decimal()))
+  add_column(edit lines, terms.map(term => term.exponent.text()))
+  if order is :coefficient_last { add_column(edit lines, coefficients) }
+  lines.map(line => "{line.trim_end()}\n").join("")
 }
 
 fn add_column(edit lines: List<Text>, cells: [Text]) {
