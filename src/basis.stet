@@ -114,6 +114,11 @@ pub spec fn is_unstated(element: Element, set: BasisSet) -> Bool {
   set.get(element) is some(entry) and entry.harmonics is none and has_d_or_higher(entry)
 }
 
+// Returns the elements that have a potential, in the set's order.
+pub fn with_potential_in(set: BasisSet) -> List<Element> {
+  set.keys().filter(element => set[element].potential is not none)
+}
+
 // Returns each orbital type in which some function occurs more than once, from s upward.
 pub fn Entry.repeated_orbitals(self) -> List<Orbital> {
   claim result == Orbital.all.filter(orbital => has_repeat(@functions, orbital))

@@ -26,6 +26,9 @@ pub fn Dialect.layouts(self) -> List<Layout> {
 // The other programs choose between spherical and cartesian functions elsewhere in a job's input.
 pub fn Dialect.records_harmonics(self) -> Bool { self is :nwchem | :molpro }
 
+// The other programs ignore a potential in the file unless the job asks for it.
+pub fn Dialect.applies_potentials(self) -> Bool { self is :nwchem | :molpro }
+
 pub fn read(text: Str) -> BasisSet {
   set = match detect(text) {
     :gaussian => gaussian.read(text)

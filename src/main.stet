@@ -165,6 +165,8 @@ fn Output.write(self, take given: BasisSet) {
   }
 
   note_hazards(set)
+  cored = basis.with_potential_in(set)
+  if not cored.is_empty() and not @to.applies_potentials() { note_potentials(cored, @to) }
 }
 
 // Points out what could spoil a calculation, though the output is true to its inputs.
@@ -214,6 +216,15 @@ fn note_repeats(element: Element, orbitals: [Orbital]) {
 
   letters = orbitals.map(orbital => "{orbital.name}").join(", ")
   note("{element.symbol} repeats one or more functions ({letters}), and every copy was written")
+}
+
+fn note_potentials(cored: [Element], target: Dialect) {
+  claim if succeeds { Stderr.write returned :done }
+
+  note(
+    "the output has a potential for {symbols_of(cored)}, and the job must ask for each potential, "
+      + "or {target.name} won't use it"
+  )
 }
 
 fn symbols_of(listed: [Element]) -> Text { listed.map(element => element.symbol).join(", ") }

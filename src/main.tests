@@ -543,3 +543,40 @@ test "a mix's refusal, words and notes agree with a plain model" (
     }
   })
 }
+
+fn potentials_note(symbols: Str, target: Str) -> Text {
+  "basis: note: the output has a potential for {symbols}, and the job must ask for each potential, "
+    + "or {target} won't use it\n"
+}
+
+// H has no potential, and the potentials aren't in the order of the functions.
+const cored = "basis=\{s,I,1;s,H,2;s,Na,3;ecp,Na,10,0;1;2,4,5;ecp,I,28,0;1;2,6,7}"
+
+test "one note names the elements with a potential, where the job has to ask for them"
+    with scenarios {
+  target = each(Dialect.all)
+  (command, symbols) = each(
+    ("convert cored", "I, Na"),
+    ("convert cored -e Na,H,I", "Na, I"),
+    ("convert cored -e H", ""),
+    ("mix -t C=pair -t I=cored", "I"),
+  )
+  with_tool(() => {
+    write_file("cored", cored)
+    is_noted = target is :gaussian | :gamess | :turbomole and symbols != ""
+    expect run_command("{command} --to {target.name} -o new")
+      == CommandResult { stderr: if is_noted { potentials_note(symbols, target.name) } else { "" } }
+  })
+}
+
+test "--harmonics and the other notes leave potentials alone" with scenarios {
+  with_tool(() => {
+    write_file("cored", "basis=\{s,I,1;d,Na,3,3;ecp,I,28,3;2;2,1,1;2,1,1{";1;2,1,1".repeat(3)}}")
+    expect run_command("convert cored --to gamess -o new").stderr
+      == unstated_note("Na") + repeats_note("Na", "d") + potentials_note("I", "gamess")
+    expect run_command("convert cored -e I --to molpro --harmonics cartesian")
+      == run_command("convert cored -e I --to molpro")
+    expect run_command("convert cored --to nwchem --harmonics cartesian -o new").exit_code == 0
+    expect run_command("compare cored new") == CommandResult { stdout: "same\n" }
+  })
+}

@@ -52,7 +52,9 @@ if [ -w /dev/full ]; then
   done
 
   # So is a lost note, since nothing else says that the set needs a second look.
-  for command in 'convert dunning --to gaussian' 'mix -t O=pople --fallback dunning --to nwchem'; do
+  echo 'basis={s,Na,1;ecp,Na,10,0;1;2,1,1}' > cored
+  for command in 'convert dunning --to gaussian' 'mix -t O=pople --fallback dunning --to nwchem' \
+      'convert cored --to gamess'; do
     expect_exit 2 sh -c "\"\$PROGRAM\" $command 2> /dev/full"
   done
   expect_exit 0 sh -c '"$PROGRAM" convert pople --to nwchem 2> /dev/full'
