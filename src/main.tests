@@ -1044,3 +1044,46 @@ test "a wrong count of terms is refused, even if the element isn't wanted" with 
       == refused("short.gbs:18: the part's count is 3, but it has 2 terms")
   })
 }
+
+// What one file has for an element.
+type Holding = nothing | only_functions | with_potential
+
+// The exponent and the count of core electrons both say which file they came from.
+fn marked_file(mark: Int, sodium: Holding, potassium: Holding) -> Text {
+  var text = "basis=\{s,H,{mark};"
+  for (symbol, holding) in [("Na", sodium), ("K", potassium)] {
+    if holding is not :nothing { text.add("s,{symbol},{mark};") }
+    if holding is :with_potential { text.add("ecp,{symbol},{mark},0;1;2,1,1;") }
+  }
+
+  text + "}"
+}
+
+test "whatever each file of a mix has, functions and a potential come from the same one" (
+  first: (Holding, Holding),
+  second: (Holding, Holding),
+  spare: (Holding, Holding),
+  target: Dialect,
+) with scenarios {
+  with_tool(() => {
+    for at, (sodium, potassium) in [first, second, spare] {
+      write_file("file{at + 1}", marked_file(at + 1, sodium, potassium))
+    }
+
+    done = run_command("mix -t Na=file1 -t K=file2 --fallback file3 --to {target.name}")
+    origins: List<(Element, Int, Holding)> = [
+      if first.0 is :nothing { (:sodium, 3, spare.0) } else { (:sodium, 1, first.0) },
+      if second.1 is :nothing { (:potassium, 3, spare.1) } else { (:potassium, 2, second.1) },
+    ]
+    if origins.any(origin => origin.2 is :nothing) {
+      expect done.exit_code == 2 and done.stdout == ""
+    } else {
+      written = dialect.read(done.stdout)
+      for (element, mark, holding) in origins {
+        expect written[element].functions == samples.functions(["s {mark}:1"])
+        expect (written[element].potential?.core else 0)
+          == if holding is :with_potential { mark } else { 0 }
+      }
+    }
+  })
+}
