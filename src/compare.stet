@@ -114,12 +114,26 @@ fn have_same_terms(a: [Term], b: [Term]) -> Bool {
 }
 
 fn nonzero_counts(terms: [Term]) -> Map<Term, Int> {
+  claim are_counts(result, terms)
+
   var counts = Map<Term, Int>()
-  for term in terms {
+  for at, term in terms {
+    invariant are_counts(counts, terms[..at])
+
     if not term.coefficient.is_zero() { counts.increment(term) }
   }
 
   counts
+}
+
+spec fn are_counts(counts: Map<Term, Int>, terms: [Term]) -> Bool {
+  every term: Term {
+    if term.coefficient.is_zero() or terms.count_of(term) == 0 {
+      not counts.has(term)
+    } else {
+      counts.get(term) is some(count) and count == terms.count_of(term)
+    }
+  }
 }
 
 // Returns the functions that are left when each of `others` has canceled one that's equal to it.
