@@ -13,7 +13,7 @@
 import ../basis { BasisSet, Function, Orbital }
 import ../elements { Element }
 import ../potential { Part, Potential }
-import ./meaning { Parsed }
+import ./meaning { Parsed, PartRead, PartsRead, PotentialRead, Share }
 import ./potentials { Found }
 import ./reading { Line, Lines }
 import ./writing { Section }
@@ -25,8 +25,7 @@ pub fn begins_with(line: Line) -> Bool { line.is_only("$DATA") }
 pub fn read(text: Str) -> BasisSet {
   claim if succeeds {
     meaning.has_no_empty_entry(result) and every element: Element {
-      sections_from(Lines(text, "!").all, 1, element)
-        == some(meaning.functions_for(result, element))
+      sections_from(Lines(text, "!").all, 1, element) == meaning.share_of(result, element)
     }
   }
 
@@ -36,10 +35,8 @@ pub fn read(text: Str) -> BasisSet {
   while not lines.skip("$END") {
     invariant lines.all == all and meaning.has_no_empty_entry(set)
     invariant every element: Element {
-      sections_from(all, 1, element) == meaning.joined(
-        meaning.functions_for(set, element),
-        sections_from(all, lines.position, element),
-      )
+      sections_from(all, 1, element) == sections_from(all, lines.position, element)
+        ?.after(meaning.functions_for(set, element), [])
     }
 
     header = lines.next("$END")
@@ -47,9 +44,7 @@ pub fn read(text: Str) -> BasisSet {
     reading.add_element(edit set, header, element, read_blocks(edit lines))
   }
 
-  found = read_potentials(edit lines)
-  lines.require_end(after: "$END")
-  potentials.attach(set, found)
+  potentials.attach(set, read_potentials(edit lines))
 }
 
 fn element_in(header: Line) -> Element? { elements.with_name(header.words.join(" ")) }
@@ -104,16 +99,36 @@ fn without_row_numbers(lines: [Line]) -> List<Line> {
   rows
 }
 
+// Reads the rest of the file, which is an $ECP group or nothing.
 fn read_potentials(edit lines: Lines) -> Found {
+  claim if succeeds {
+    every element: Element {
+      group_at(old lines.all, old lines.position, element)
+        == some(meaning.potentials_for(result, element))
+    }
+  }
+
   var found = Found()
-  if not lines.skip("$ECP") { return found }
-  while not lines.skip("$END") {
+  has_group = lines.skip("$ECP")
+  while has_group and not lines.skip("$END") {
+    invariant lines.all == old lines.all
+    invariant if not has_group { found.is_empty() and lines.position == old lines.position }
+    invariant if has_group {
+      every element: Element {
+        potentials_from(lines.all, old lines.position + 1, element) == meaning.joined(
+          meaning.potentials_for(found, element),
+          potentials_from(lines.all, lines.position, element),
+        )
+      }
+    }
+
     header = lines.next("$END")
     element = owner_of(header.words[0])
       else fail header.unexpected("a potential's name, as in NA-ECP, or $END")
     potentials.add(edit found, header, element, read_potential(edit lines, header, element))
   }
 
+  lines.require_end(after: "$END")
   found
 }
 
@@ -124,6 +139,12 @@ fn owner_of(name: Str) -> Element? {
 }
 
 fn read_potential(edit lines: Lines, header: Line, element: Element) -> Potential {
+  claim lines.all == old lines.all
+  claim if succeeds {
+    potential_under(header, lines.all, old lines.position, element)
+      == PotentialRead { potential: result, end: lines.position }
+  }
+
   if header.words.size != 4 or not header.words[1].equals_no_case_ascii("GEN") {
     fail header.unexpected("a potential in full, as in \"NA-ECP GEN 10 2\"")
   }
@@ -132,28 +153,41 @@ fn read_potential(edit lines: Lines, header: Line, element: Element) -> Potentia
   lmax = potentials.read_lmax(header, header.words[3])
   local = read_part(edit lines)
   var parts = List<Part>()
-  for _ in 0..lmax { parts.push(read_part(edit lines)) }
+  while parts.size < lmax {
+    invariant lines.all == old lines.all and parts.size <= lmax
+    invariant parts_from(lines.all, old lines.position, parts.size + 1)
+      == PartsRead { parts: [local] + parts, end: lines.position }
+
+    parts.push(read_part(edit lines))
+  }
+
   Potential { core, local, parts }
 }
 
 // The part's title follows its count, on the same line.
 fn read_part(edit lines: Lines) -> Part {
+  claim lines.all == old lines.all
+  claim if succeeds {
+    meaning.counted_part_at(lines.all, old lines.position, :coefficient_first)
+      == PartRead { terms: result, end: lines.position }
+  }
+
   header = lines.next("a part of the potential")
   potentials.read_counted_part(edit lines, header, :coefficient_first)
 }
 
 // The grammar. This is what the sections from `at` to the end of the file give the element.
-spec fn sections_from(lines: [Line], at: Int, element: Element) -> [Function]? {
+spec fn sections_from(lines: [Line], at: Int, element: Element) -> Share? {
   decreases lines.size - at
 
   header = try lines.get(at)
   if header.is_only("$END") {
-    return if at + 1 == lines.size { [] } else { none }
+    return meaning.only_potentials(group_at(lines, at + 1, element))
   }
 
   section = try blocks_from(lines, at + 1)
   own = if (try element_in(header)) == element { section.functions } else { [] }
-  meaning.joined(own, sections_from(lines, section.end, element))
+  sections_from(lines, section.end, element)?.after(own, [])
 }
 
 spec fn blocks_from(lines: [Line], at: Int) -> Parsed? {
@@ -184,6 +218,44 @@ spec fn block_at(lines: [Line], at: Int) -> Parsed? {
 
 spec fn are_numbered(rows: [Line]) -> Bool {
   every index, row in rows { parsed_int(row.words[0]) == index + 1 }
+}
+
+spec fn group_at(lines: [Line], at: Int, element: Element) -> [Potential]? {
+  if at == lines.size { return [] }
+  if (try lines.get(at)).is_only("$ECP") { potentials_from(lines, at + 1, element) } else { none }
+}
+
+spec fn potentials_from(lines: [Line], at: Int, element: Element) -> [Potential]? {
+  decreases lines.size - at
+
+  header = try lines.get(at)
+  if header.is_only("$END") {
+    return if at + 1 == lines.size { [] } else { none }
+  }
+
+  owner = try owner_of(header.words[0])
+  parsed = try potential_under(header, lines, at + 1, owner)
+  own = if owner == element { [parsed.potential] } else { [] }
+  meaning.joined(own, potentials_from(lines, parsed.end, element))
+}
+
+spec fn potential_under(header: Line, lines: [Line], at: Int, owner: Element) -> PotentialRead? {
+  claim if result is some(parsed) { at <= parsed.end }
+
+  [_, kind, core, lmax] = header.words else return none
+  if not kind.equals_no_case_ascii("GEN") { return none }
+  parts = try parts_from(lines, at, (try meaning.lmax_in(lmax)) + 1)
+  parts.with_core(try meaning.core_in(core, owner))
+}
+
+spec fn parts_from(lines: [Line], at: Int, count: Int) -> PartsRead? {
+  decreases count
+  claim if result is some(parsed) { at <= parsed.end }
+
+  if count <= 0 { return PartsRead { parts: [], end: at } }
+  earlier = try parts_from(lines, at, count - 1)
+  last = try meaning.counted_part_at(lines, earlier.end, :coefficient_first)
+  PartsRead { parts: earlier.parts + [last.terms], end: last.end }
 }
 
 pub fn write(sections: [Section]) -> Text {

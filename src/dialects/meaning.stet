@@ -1,11 +1,14 @@
 // What a file's lines mean, in terms that the dialects share. Only claims use this. Each dialect
 // builds a plain grammar on it, which gives none for a malformed file, and its reader is proved to
-// accept nothing else and to return just the functions that the grammar gives.
+// accept nothing else and to return just the functions and potentials that the grammar gives.
+import big { Nat }
 import ../basis { BasisSet, Exponent, Function, Orbital, Primitive }
 import ../blocks { Block, Row }
 import ../elements { Element }
 import ../number { Number }
+import ../potential { Part, Potential, Term }
 import ../value
+import ./potentials { Found, Labeled, TermOrder }
 import ./reading { Line }
 
 // Some functions, and the position of the line after theirs.
@@ -72,7 +75,7 @@ pub spec fn all_of<T: Exact>(items: [T?]) -> [T]? {
   (try all_of(items[..items.size - 1])) + [try items[items.size - 1]]
 }
 
-pub spec fn joined(first: [Function], rest: [Function]?) -> [Function]? { first + try rest }
+pub spec fn joined<T: Exact>(first: [T], rest: [T]?) -> [T]? { first + try rest }
 
 pub spec fn Parsed.after(self, first: [Function]) -> Parsed {
   Parsed { functions: first + @functions, end: @end }
@@ -80,6 +83,29 @@ pub spec fn Parsed.after(self, first: [Function]) -> Parsed {
 
 pub spec fn functions_for(set: BasisSet, element: Element) -> [Function] {
   if set.get(element) is some(entry) { entry.functions } else { [] }
+}
+
+// All that a file gives one element. A set has room for only one potential.
+pub spec data Share { functions: [Function], potentials: [Potential] }
+
+pub spec fn Share.after(self, functions: [Function], potentials: [Potential]) -> Share {
+  Share { functions: functions + @functions, potentials: potentials + @potentials }
+}
+
+pub spec fn only_potentials(potentials: [Potential]?) -> Share? {
+  Share { functions: [], potentials: try potentials }
+}
+
+pub spec fn share_of(set: BasisSet, element: Element) -> Share {
+  entry = set.get(element) else return Share { functions: [], potentials: [] }
+  Share {
+    functions: entry.functions,
+    potentials: if entry.potential is some(own) { [own] } else { [] },
+  }
+}
+
+pub spec fn potentials_for(found: Found, element: Element) -> [Potential] {
+  if found.get(element) is some(placed) { [placed.1] } else { [] }
 }
 
 pub spec fn has_no_empty_entry(set: BasisSet) -> Bool {
@@ -95,6 +121,65 @@ pub spec fn is_extended(
 ) -> Bool {
   functions_for(after, element) == functions_for(before, element) + functions
     and every other: Element { other == element or after.get(other) == before.get(other) }
+}
+
+// The value of a word of digits, if it's no more than `most`.
+pub spec fn whole_in(word: [u8], most: Int) -> Size? {
+  if word.size == 0 or not value.are_digits(word) { return none }
+  number = value_of_digits(word, 10)
+  if number <= most { Size.of(number) } else { none }
+}
+
+pub spec fn core_in(word: [u8], element: Element) -> Size? { whole_in(word, Int(element) + 1) }
+pub spec fn lmax_in(word: [u8]) -> Size? { whole_in(word, 6) }
+
+pub spec fn term_in(row: Line, order: TermOrder) -> Term? {
+  if row.words.size != 3 { return none }
+  (power, exponent, coefficient) = if order is :coefficient_first { (1, 2, 0) } else { (0, 1, 2) }
+  Term {
+    power: try Nat.parse_decimal(row.words[power], row.words[power].size),
+    exponent: try Exponent.of(try Number.parse(row.words[exponent])),
+    coefficient: try Number.parse(row.words[coefficient]),
+  }
+}
+
+pub spec fn part_in(rows: [Line], order: TermOrder) -> Part? {
+  terms = try all_of(rows.map(row => term_in(row, order)))
+  if 1 <= terms.size <= Size.max_items() { terms } else { none }
+}
+
+// What some lines spell, and the position of the line after them.
+pub spec data PartRead { terms: Part, end: Int }
+pub spec data PartsRead { parts: [Part], end: Int }
+pub spec data PotentialRead { potential: Potential, end: Int }
+
+// The line at `at` begins with a count. That many terms follow it, and then no more numbers.
+pub spec fn counted_part_at(lines: [Line], at: Int, order: TermOrder) -> PartRead? {
+  claim if result is some(part) { at < part.end <= lines.size }
+
+  count = try whole_in((try lines.get(at)).words[0], lines.size - at - 1)
+  end = at + 1 + count
+  if lines.get(end) is some(next) and potentials.has_only_numbers(next) { return none }
+  PartRead { terms: try part_in(lines[at + 1..end], order), end }
+}
+
+// The local part is the first, and the others go from s upward.
+pub spec fn PartsRead.with_core(self, core: Size) -> PotentialRead? {
+  if not 1 <= @parts.size <= 7 { return none }
+  PotentialRead { potential: Potential { core, local: @parts[0], parts: @parts[1..] }, end: @end }
+}
+
+// The parts may come in any order, but each has to be there once.
+pub spec fn labeled_potential(core: Size, lmax: Int, labeled: [Labeled]) -> Potential? {
+  if not 0 <= lmax <= 6 { return none }
+  if any part in labeled { part.orbital is some(orbital) and Int(orbital) >= lmax } { return none }
+  parts = try all_of(Orbital.all[..lmax].map(orbital => part_labeled(labeled, orbital)))
+  Potential { core, local: try part_labeled(labeled, none), parts }
+}
+
+pub spec fn part_labeled(labeled: [Labeled], orbital: Orbital?) -> Part? {
+  matching = labeled.filter(part => part.orbital == orbital)
+  if matching.size == 1 { matching[0].terms } else { none }
 }
 
 // A block's rows, as a file has them.

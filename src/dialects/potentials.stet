@@ -4,12 +4,15 @@ import ../basis { BasisSet, Orbital }
 import ../elements { Element }
 import ../number { Number }
 import ../potential { Part, Potential, Term, highest_lmax }
+import ./meaning { PartRead, Share }
 import ./reading { Line, Lines, Refusal }
 
 // A term's line has its power and then its exponent, and the coefficient at one end.
 pub type TermOrder = coefficient_last | coefficient_first
 
 fn read_term(line: Line, order: TermOrder) -> Term {
+  claim if succeeds { meaning.term_in(line, order) == result }
+
   (power, exponent, coefficient) = match (order, line.words[..]) {
     (:coefficient_last, [a, b, c]) => (a, b, c)
     (:coefficient_first, [a, b, c]) => (b, c, a)
@@ -26,12 +29,21 @@ fn read_term(line: Line, order: TermOrder) -> Term {
 }
 
 pub fn read_part(header: Line, rows: [Line], order: TermOrder) -> Part {
+  claim if succeeds { meaning.part_in(rows, order) == some(result) }
+
   if rows.is_empty() { fail header.refusal("the part has no terms") }
   rows.map(row => read_term(row, order))
 }
 
 // Reads the terms under a line that begins with their count.
 pub fn read_counted_part(edit lines: Lines, header: Line, order: TermOrder) -> Part {
+  proved require lines.position > 0 and identical(header, lines.all[lines.position - 1])
+  claim lines.all == old lines.all
+  claim if succeeds {
+    meaning.counted_part_at(lines.all, old lines.position - 1, order)
+      == PartRead { terms: result, end: lines.position }
+  }
+
   declared = header.words[0].to_u64() else fail header.unexpected("a count of terms")
   var rows = List<Line>()
 
@@ -39,6 +51,9 @@ pub fn read_counted_part(edit lines: Lines, header: Line, order: TermOrder) -> P
   while lines.peek() is some(line)
       and (has_only_numbers(line)
         or rows.size < declared and line.is_row() and line.words.size == 3) {
+    invariant lines.all == old lines.all and old lines.position <= lines.position
+    invariant rows == lines.all[old lines.position..lines.position]
+
     rows.push(lines.next("a term"))
   }
 
@@ -57,12 +72,16 @@ pub fn has_only_numbers(line: Line) -> Bool {
 }
 
 pub fn read_core(line: Line, word: Str, element: Element) -> Size {
+  claim if succeeds { meaning.core_in(word, element) == result }
+
   electrons = Int(element) + 1
   if word.to_u64() is some(core) and core <= electrons { return Int(core) }
   fail line.refusal("{element.symbol} can have 0 to {electrons} core electrons, but not \"{word}\"")
 }
 
 pub fn read_lmax(line: Line, word: Str) -> Size {
+  claim if succeeds { meaning.lmax_in(word) == result and result <= highest_lmax }
+
   if word.to_u64() is some(lmax) and lmax <= highest_lmax { return Int(lmax) }
   fail line.refusal("lmax can be 0 to {highest_lmax}, but not \"{word}\"")
 }
@@ -74,9 +93,21 @@ pub data Labeled { line_number: Int, orbital: Orbital?, terms: Part }
 // and no others.
 pub fn from_labeled(header: Line, core: Size, lmax: Int, labeled: [Labeled]) -> Potential {
   require 0 <= lmax <= highest_lmax
+  claim if succeeds { meaning.labeled_potential(core, lmax, labeled) == result }
+
+  // No part that the file has is left out, or put in another's place.
+  claim if succeeds {
+    every part in labeled {
+      if part.orbital is some(orbital) {
+        result.parts.get(Int(orbital)) == some(part.terms)
+      } else {
+        result.local == part.terms
+      }
+    }
+  }
 
   local = only_part(header, labeled, none)
-  parts = List.filled_by(lmax, l => only_part(header, labeled, Orbital.all[l]))
+  parts = Orbital.all[..lmax].map(orbital => only_part(header, labeled, orbital))
   for part in labeled {
     if part.orbital is some(orbital) and Int(orbital) >= lmax {
       message = "lmax is {lmax}, so the {orbital.name} part is extra"
@@ -88,6 +119,8 @@ pub fn from_labeled(header: Line, core: Size, lmax: Int, labeled: [Labeled]) -> 
 }
 
 fn only_part(header: Line, labeled: [Labeled], orbital: Orbital?) -> Part {
+  claim if succeeds { meaning.part_labeled(labeled, orbital) == some(result) }
+
   name = orbital?.name else "local"
   matching = labeled.filter(part => part.orbital == orbital)
   if matching.get(1) is some(again) {
@@ -102,6 +135,14 @@ fn only_part(header: Line, labeled: [Labeled], orbital: Orbital?) -> Part {
 pub type Found = Map<Element, (Int, Potential)>
 
 pub fn add(edit found: Found, header: Line, element: Element, potential: Potential) {
+  claim if succeeds {
+    every other: Element {
+      meaning.potentials_for(found, other)
+        == meaning.potentials_for(old found, other)
+          + if other == element { [potential] } else { [] }
+    }
+  }
+
   if found.has(element) { fail defined_twice(header, element) }
   found[element] = (header.number, potential)
 }
@@ -120,6 +161,16 @@ pub fn cut_short(lines: Lines, ending: Str) -> Refusal {
 
 // Gives each element its potential, once all of the file's functions have been read.
 pub fn attach(take set: BasisSet, found: Found) -> BasisSet {
+  claim if succeeds and meaning.has_no_empty_entry(old set) { meaning.has_no_empty_entry(result) }
+  claim if succeeds {
+    every element: Element {
+      meaning.share_of(result, element) == Share {
+        functions: meaning.functions_for(old set, element),
+        potentials: meaning.potentials_for(found, element),
+      }
+    }
+  }
+
   for element, (line_number, _) in found {
     if not set.has(element) {
       fail Refusal { line_number, message: "{element.symbol} has a potential but no functions" }
