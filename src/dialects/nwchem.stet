@@ -13,7 +13,7 @@
 import ../basis { BasisSet, Function, Harmonics, Orbital }
 import ../elements { Element }
 import ../potential { Potential, highest_lmax }
-import ./meaning
+import ./meaning { Share }
 import ./potentials { Found, Labeled }
 import ./reading { Line, Lines, Refusal }
 import ./writing { Section }
@@ -25,7 +25,7 @@ pub fn begins_with(line: Line) -> Bool { line.starts_with("basis") or line.is_on
 pub fn read(text: Str) -> BasisSet {
   claim if succeeds {
     meaning.has_no_empty_entry(result) and every element: Element {
-      blocks_from(Lines(text, "#").all, 1, element) == some(meaning.functions_for(result, element))
+      blocks_from(Lines(text, "#").all, 1, element) == meaning.share_of(result, element)
     }
   }
 
@@ -35,10 +35,8 @@ pub fn read(text: Str) -> BasisSet {
   while not lines.skip("end") {
     invariant lines.all == all and meaning.has_no_empty_entry(set)
     invariant every element: Element {
-      blocks_from(all, 1, element) == meaning.joined(
-        meaning.functions_for(set, element),
-        blocks_from(all, lines.position, element),
-      )
+      blocks_from(all, 1, element)
+        == blocks_from(all, lines.position, element)?.after(meaning.functions_for(set, element), [])
     }
 
     header = lines.next("END")
@@ -47,10 +45,7 @@ pub fn read(text: Str) -> BasisSet {
     reading.add_functions(edit set, element, read_block(header, kind, lines.rows()))
   }
 
-  found = read_potentials(edit lines)
-  if lines.peek() is some(line) and line.starts_with("so") { fail potentials.spin_orbit(line) }
-  lines.require_end(after: "END")
-  potentials.attach(basis.with_harmonics(set, harmonics), found)
+  potentials.attach(basis.with_harmonics(set, harmonics), read_potentials(edit lines))
 }
 
 // These options don't change what the functions are.
@@ -117,15 +112,67 @@ data Item { header: Line, element: Element, content: Content }
 type Content = core(Size) | part(Labeled)
 
 fn read_potentials(edit lines: Lines) -> Found {
-  if not (lines.peek() is some(line) and line.starts_with("ecp")) { return Found() }
+  claim if succeeds {
+    every element: Element {
+      section_at(old lines.all, old lines.position, element)
+        == some(meaning.potentials_for(result, element))
+    }
+  }
+
+  if lines.peek() is some(line) and line.starts_with("ecp") {
+    return gather_potentials(read_items(edit lines))
+  }
+
+  require_end(lines)
+  Found()
+}
+
+fn require_end(lines: Lines) {
+  if lines.peek() is some(line) and line.starts_with("so") { fail potentials.spin_orbit(line) }
+  lines.require_end(after: "END")
+}
+
+// Reads the ECP section, which has to be the rest of the file.
+fn read_items(edit lines: Lines) -> List<Item> {
+  claim if succeeds {
+    items_from(old lines.all, old lines.position + 1) == some(result)
+  }
+
   opening = lines.next("ECP")
   for option in options_in(opening) {
     if option is not "print" | "noprint" { fail unsupported(opening, option) }
   }
 
-  var items = List<Item>(), found = Found()
-  while not lines.skip("end") { items.push(read_item(edit lines)) }
-  for element in Element.all {
+  var items = List<Item>()
+  while not lines.skip("end") {
+    invariant lines.all == old lines.all
+    invariant items_from(lines.all, old lines.position + 1)
+      == meaning.joined(items, items_from(lines.all, lines.position))
+
+    items.push(read_item(edit lines))
+  }
+
+  require_end(lines)
+  items
+}
+
+fn gather_potentials(items: [Item]) -> Found {
+  claim if succeeds {
+    every element: Element {
+      items_give(items, element) == some(meaning.potentials_for(result, element))
+    }
+  }
+
+  var found = Found()
+  for at, element in Element.all {
+    invariant every other: Element {
+      if Int(other) < at {
+        items_give(items, other) == some(meaning.potentials_for(found, other))
+      } else {
+        meaning.potentials_for(found, other) == []
+      }
+    }
+
     own = items.filter(item => item.element == element)
     if own.first() is some(first) {
       potentials.add(edit found, first.header, element, potential_from(own))
@@ -136,6 +183,11 @@ fn read_potentials(edit lines: Lines) -> Found {
 }
 
 fn read_item(edit lines: Lines) -> Item {
+  claim lines.all == old lines.all
+  claim if succeeds {
+    item_at(lines.all, old lines.position) == ItemRead { item: result, end: lines.position }
+  }
+
   header = lines.next("END")
   content: Content = match header.words {
     [symbol, word, count] if word.equals_no_case_ascii("nelec") =>
@@ -159,9 +211,13 @@ fn read_item(edit lines: Lines) -> Item {
 // The items are all one element's.
 fn potential_from(items: [Item]) -> Potential {
   require items.size > 0
+  claim if succeeds { potential_in(items) == result }
 
   var core: Size? = none, labeled = List<Labeled>()
-  for item in items {
+  for at, item in items {
+    invariant labeled == parts_in(items[..at])
+    invariant cores_in(items[..at]) == if core is some(count) { [count] } else { [] }
+
     match item.content {
       :core(_) if core is not none => fail potentials.defined_twice(item.header, item.element)
       :core(count) => core = count
@@ -180,19 +236,19 @@ fn potential_from(items: [Item]) -> Potential {
 }
 
 // The grammar. This is what the blocks from `at` to the end of the file give the element.
-spec fn blocks_from(lines: [Line], at: Int, element: Element) -> [Function]? {
+spec fn blocks_from(lines: [Line], at: Int, element: Element) -> Share? {
   decreases lines.size - at
 
   header = try lines.get(at)
   if header.is_only("end") {
-    return if at + 1 == lines.size { [] } else { none }
+    return meaning.only_potentials(section_at(lines, at + 1, element))
   }
 
   [symbol, kind] = header.words else return none
   rows = meaning.rows_under(lines, at)
   functions = try functions_in(kind, rows)
   own = if (try elements.with_symbol(symbol)) == element { functions } else { [] }
-  meaning.joined(own, blocks_from(lines, at + 1 + rows.size, element))
+  blocks_from(lines, at + 1 + rows.size, element)?.after(own, [])
 }
 
 spec fn functions_in(kind: Str, rows: [Line]) -> [Function]? {
@@ -200,6 +256,67 @@ spec fn functions_in(kind: Str, rows: [Line]) -> [Function]? {
   if kind.equals_no_case_ascii("SP") { return meaning.columns_of([:s, :p], cells) }
   orbital = try reading.orbital_named(kind, letters)
   meaning.columns_of((try rows.first()).words[1..].map(_ => orbital), cells)
+}
+
+spec fn section_at(lines: [Line], at: Int, element: Element) -> [Potential]? {
+  if at == lines.size { return [] }
+  if not (try lines.get(at)).starts_with("ecp") { return none }
+  items_give(try items_from(lines, at + 1), element)
+}
+
+spec fn items_from(lines: [Line], at: Int) -> [Item]? {
+  decreases lines.size - at
+
+  if (try lines.get(at)).is_only("end") {
+    return if at + 1 == lines.size { [] } else { none }
+  }
+
+  first = try item_at(lines, at)
+  meaning.joined([first.item], items_from(lines, first.end))
+}
+
+spec data ItemRead { item: Item, end: Int }
+
+spec fn item_at(lines: [Line], at: Int) -> ItemRead? {
+  claim if result is some(parsed) { at < parsed.end }
+
+  header = try lines.get(at)
+  element = try elements.with_symbol(header.words[0])
+  if header.words is [_, word, count] and word.equals_no_case_ascii("nelec") {
+    content: Content = :core(try meaning.core_in(count, element))
+    return ItemRead { item: Item { header, element, content }, end: at + 1 }
+  }
+
+  [_, label] = header.words else return none
+  orbital: Orbital? = if label.equals_no_case_ascii("ul") {
+    none
+  } else {
+    try reading.orbital_named(label, letters)
+  }
+
+  rows = meaning.rows_under(lines, at)
+  terms = try meaning.part_in(rows, :coefficient_last)
+  content: Content = :part(Labeled { line_number: header.number, orbital, terms })
+  ItemRead { item: Item { header, element, content }, end: at + 1 + rows.size }
+}
+
+spec fn items_give(items: [Item], element: Element) -> [Potential]? {
+  own = items.filter(item => item.element == element)
+  if own.size == 0 { [] } else { [try potential_in(own)] }
+}
+
+spec fn potential_in(items: [Item]) -> Potential? {
+  [core] = cores_in(items) else return none
+  parts = parts_in(items)
+  meaning.labeled_potential(core, parts.count(part => part.orbital is not none), parts)
+}
+
+spec fn cores_in(items: [Item]) -> [Size] {
+  items.filter_map(item => if item.content is :core(count) { count } else { none })
+}
+
+spec fn parts_in(items: [Item]) -> [Labeled] {
+  items.filter_map(item => if item.content is :part(labeled) { labeled } else { none })
 }
 
 pub fn write(sections: [Section], harmonics: Harmonics?) -> Text {

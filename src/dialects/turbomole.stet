@@ -19,7 +19,7 @@
 import ../basis { BasisSet, Function, Orbital }
 import ../elements { Element }
 import ../potential { Potential }
-import ./meaning { Parsed }
+import ./meaning { Parsed, PotentialRead, Share }
 import ./potentials { Found, Labeled }
 import ./reading { Line, Lines }
 import ./writing { Section }
@@ -38,8 +38,7 @@ pub fn begins_with(line: Line) -> Bool { line.is_only("$basis") }
 pub fn read(text: Str) -> BasisSet {
   claim if succeeds {
     meaning.has_no_empty_entry(result) and every element: Element {
-      sections_from(Lines(text, "#").all, 2, element)
-        == some(meaning.functions_for(result, element))
+      sections_from(Lines(text, "#").all, 2, element) == meaning.share_of(result, element)
     }
   }
 
@@ -50,10 +49,8 @@ pub fn read(text: Str) -> BasisSet {
   while lines.peek() is some(line) and not line.is_only("$ecp") and not line.is_only("$end") {
     invariant lines.all == all and meaning.has_no_empty_entry(set)
     invariant every element: Element {
-      sections_from(all, 2, element) == meaning.joined(
-        meaning.functions_for(set, element),
-        sections_from(all, lines.position, element),
-      )
+      sections_from(all, 2, element) == sections_from(all, lines.position, element)
+        ?.after(meaning.functions_for(set, element), [])
     }
 
     header = lines.next("$end")
@@ -62,9 +59,7 @@ pub fn read(text: Str) -> BasisSet {
     reading.add_element(edit set, header, element, read_blocks(edit lines))
   }
 
-  found = read_potentials(edit lines)
-  lines.require_end(after: "$end")
-  potentials.attach(set, found)
+  potentials.attach(set, read_potentials(edit lines))
 }
 
 fn read_blocks(edit lines: Lines) -> List<Function> {
@@ -99,32 +94,60 @@ fn read_block(edit lines: Lines) -> List<Function> {
   )
 }
 
-// Reads the $ecp section, if there is one, and then $end.
+// Reads the rest of the file, which is any $ecp section and then $end.
 fn read_potentials(edit lines: Lines) -> Found {
+  claim if succeeds {
+    every element: Element {
+      ending_at(old lines.all, old lines.position, element)
+        == some(meaning.potentials_for(result, element))
+    }
+  }
+
   var found = Found()
-  if not lines.skip("$ecp") or not lines.skip("*") {
+  if lines.skip("$ecp") and lines.skip("*") {
+    while not lines.skip("$end") {
+      invariant lines.all == old lines.all
+      invariant every element: Element {
+        potentials_from(lines.all, old lines.position + 2, element) == meaning.joined(
+          meaning.potentials_for(found, element),
+          potentials_from(lines.all, lines.position, element),
+        )
+      }
+
+      header = lines.next("$end")
+      element = header.read_symbol(header.words[0])
+      lines.require_word("*")
+      potentials.add(edit found, header, element, read_potential(edit lines, element))
+    }
+  } else {
     lines.require_word("$end")
-    return found
   }
 
-  while not lines.skip("$end") {
-    header = lines.next("$end")
-    element = header.read_symbol(header.words[0])
-    lines.require_word("*")
-    potentials.add(edit found, header, element, read_potential(edit lines, element))
-  }
-
+  lines.require_end(after: "$end")
   found
 }
 
 fn read_potential(edit lines: Lines, element: Element) -> Potential {
+  claim lines.all == old lines.all
+  claim if succeeds {
+    potential_at(lines.all, old lines.position, element)
+      == PotentialRead { potential: result, end: lines.position }
+  }
+
   header = lines.next("ncore and lmax")
   (core_word, lmax_word) =
     counts_in(header) else fail header.unexpected("counts, as in \"ncore = 10 lmax = 2\"")
   core = potentials.read_core(header, core_word, element)
   lmax = potentials.read_lmax(header, lmax_word)
   var labeled = List<Labeled>()
-  while not lines.skip("*") { labeled.push(read_part(edit lines, Orbital.all[lmax])) }
+  while not lines.skip("*") {
+    invariant lines.all == old lines.all
+    invariant parts_from(lines.all, old lines.position + 1, Orbital.all[lmax])
+      == parts_from(lines.all, lines.position, Orbital.all[lmax])?.after(labeled)
+
+    labeled.push(read_part(edit lines, Orbital.all[lmax]))
+  }
+
   potentials.from_labeled(header, core, lmax, labeled)
 }
 
@@ -137,6 +160,12 @@ fn counts_in(header: Line) -> (Text, Text)? {
 
 // `local` is the orbital type whose l is lmax.
 fn read_part(edit lines: Lines, local: Orbital) -> Labeled {
+  claim lines.all == old lines.all
+  claim if succeeds {
+    part_at(lines.all, old lines.position, local)
+      == PartsRead { parts: [result], end: lines.position }
+  }
+
   header = lines.next("*")
   var orbital: Orbital? = none
   if not header.is_only(local.name) {
@@ -156,18 +185,18 @@ fn orbital_in(header: Line, local: Orbital) -> Orbital? {
 }
 
 // The grammar. This is what the sections from `at` to the end of the file give the element.
-spec fn sections_from(lines: [Line], at: Int, element: Element) -> [Function]? {
+spec fn sections_from(lines: [Line], at: Int, element: Element) -> Share? {
   decreases lines.size - at
 
   header = try lines.get(at)
-  if header.is_only("$end") {
-    return if at + 1 == lines.size { [] } else { none }
+  if header.is_only("$ecp") or header.is_only("$end") {
+    return meaning.only_potentials(ending_at(lines, at, element))
   }
 
   if not (try lines.get(at + 1)).is_only("*") { return none }
   section = try blocks_from(lines, at + 2)
   own = if (try elements.with_symbol(header.words[0])) == element { section.functions } else { [] }
-  meaning.joined(own, sections_from(lines, section.end, element))
+  sections_from(lines, section.end, element)?.after(own, [])
 }
 
 spec fn blocks_from(lines: [Line], at: Int) -> Parsed? {
@@ -185,6 +214,66 @@ spec fn block_at(lines: [Line], at: Int) -> Parsed? {
   orbital = try reading.orbital_named(kind, letters)
   functions = try meaning.columns_of([orbital], rows.map(row => meaning.numbers_in(row.words)))
   Parsed { functions, end: at + 1 + rows.size }
+}
+
+spec fn ending_at(lines: [Line], at: Int, element: Element) -> [Potential]? {
+  has_section = (try lines.get(at)).is_only("$ecp")
+  next = if has_section { at + 1 } else { at }
+  line = try lines.get(next)
+  if has_section and line.is_only("*") { return potentials_from(lines, next + 1, element) }
+  if line.is_only("$end") and next + 1 == lines.size { [] } else { none }
+}
+
+spec fn potentials_from(lines: [Line], at: Int, element: Element) -> [Potential]? {
+  decreases lines.size - at
+
+  header = try lines.get(at)
+  if header.is_only("$end") {
+    return if at + 1 == lines.size { [] } else { none }
+  }
+
+  if not (try lines.get(at + 1)).is_only("*") { return none }
+  owner = try elements.with_symbol(header.words[0])
+  parsed = try potential_at(lines, at + 2, owner)
+  own = if owner == element { [parsed.potential] } else { [] }
+  meaning.joined(own, potentials_from(lines, parsed.end, element))
+}
+
+spec fn potential_at(lines: [Line], at: Int, owner: Element) -> PotentialRead? {
+  claim if result is some(parsed) { at < parsed.end }
+
+  (core, lmax_word) = try counts_in(try lines.get(at))
+  lmax = try meaning.lmax_in(lmax_word)
+  parsed = try parts_from(lines, at + 1, Orbital.all[lmax])
+  potential = try meaning.labeled_potential(try meaning.core_in(core, owner), lmax, parsed.parts)
+  PotentialRead { potential, end: parsed.end }
+}
+
+// Some labeled parts, and the position of the line after theirs.
+spec data PartsRead { parts: [Labeled], end: Int }
+
+spec fn PartsRead.after(self, first: [Labeled]) -> PartsRead {
+  PartsRead { parts: first + @parts, end: @end }
+}
+
+spec fn parts_from(lines: [Line], at: Int, local: Orbital) -> PartsRead? {
+  decreases lines.size - at
+  claim if result is some(parsed) { at < parsed.end }
+
+  if (try lines.get(at)).is_only("*") { return PartsRead { parts: [], end: at + 1 } }
+  first = try part_at(lines, at, local)
+  parts_from(lines, first.end, local)?.after(first.parts)
+}
+
+spec fn part_at(lines: [Line], at: Int, local: Orbital) -> PartsRead? {
+  header = try lines.get(at)
+  rows = meaning.rows_under(lines, at)
+  terms = try meaning.part_in(rows, :coefficient_first)
+  orbital: Orbital? = if header.is_only(local.name) { none } else { try orbital_in(header, local) }
+  PartsRead {
+    parts: [Labeled { line_number: header.number, orbital, terms }],
+    end: at + 1 + rows.size,
+  }
 }
 
 pub fn write(sections: [Section], name: SetName) -> Text {
