@@ -16,7 +16,7 @@ import ../elements { Element }
 import ../number { Number }
 import ../potential { Part, Potential }
 import ../value
-import ./meaning { Parsed }
+import ./meaning { Parsed, PartRead, PartsRead, PotentialRead, Share }
 import ./potentials { Found }
 import ./reading { Line, Lines }
 import ./writing { Section }
@@ -29,7 +29,7 @@ pub fn begins_with(line: Line) -> Bool { line.is_only(separator) or line.words.l
 pub fn read(text: Str) -> BasisSet {
   claim if succeeds {
     meaning.has_no_empty_entry(result) and every element: Element {
-      file_gives(Lines(text, "!").all, element) == some(meaning.functions_for(result, element))
+      file_gives(Lines(text, "!").all, element) == meaning.share_of(result, element)
     }
   }
 
@@ -37,13 +37,11 @@ pub fn read(text: Str) -> BasisSet {
   spec all = lines.all
   harmonics = lines.harmonics()  // Psi4 adds this line, which Gaussian itself doesn't accept.
   _ = lines.skip(separator)
-  while lines.peek() is not none and not begins_potential(lines.all, lines.position) {
+  while lines.peek() is not none and not is_at_potential(lines) {
     invariant lines.all == all and meaning.has_no_empty_entry(set)
     invariant every element: Element {
-      file_gives(all, element) == meaning.joined(
-        meaning.functions_for(set, element),
-        sections_from(all, lines.position, element),
-      )
+      file_gives(all, element) == sections_from(all, lines.position, element)
+        ?.after(meaning.functions_for(set, element), [])
     }
 
     header = lines.next("an element")
@@ -183,71 +181,141 @@ fn scaled(exponent: Exponent, scale: Number) -> Exponent? {
   Exponent.of(product)
 }
 
-// Functions and a potential begin with the same line, which is at `at`. A potential's name may be
-// any word, even S, but no row of numbers follows it, as one does a block's header.
-fn begins_potential(lines: [Line], at: Size) -> Bool {
-  second = lines.get(at + 1) else return false
-  if second.words[0].upper_ascii().contains("ECP") { return true }
-  [_, _, core] = second.words else return false
-  core.to_u64() is not none
-    and not (lines.get(at + 2) is some(third) and potentials.has_only_numbers(third))
+// Functions and a potential have the same first line, so the next two decide. A potential's name
+// may be any word, even S, but no row of numbers follows it, as one does a block's header.
+fn is_potential(second: Line?, third: Line?) -> Bool {
+  counts = second else return false
+  if counts.words[0].upper_ascii().contains("ECP") { return true }
+  [_, _, core] = counts.words else return false
+  core.to_u64() is not none and not (third is some(line) and potentials.has_only_numbers(line))
 }
 
-// They go on to the end of the file.
+fn is_at_potential(lines: Lines) -> Bool {
+  is_potential(lines.all.get(lines.position + 1), lines.all.get(lines.position + 2))
+}
+
+// Reads the rest of the file.
 fn read_potentials(edit lines: Lines) -> Found {
+  claim if succeeds {
+    every element: Element {
+      potentials_from(old lines.all, old lines.position, element)
+        == some(meaning.potentials_for(result, element))
+    }
+  }
+
   var found = Found()
-  while lines.peek() is not none { read_potential(edit lines, edit found) }
+  while lines.peek() is not none {
+    invariant lines.all == old lines.all
+    invariant every element: Element {
+      potentials_from(lines.all, old lines.position, element) == meaning.joined(
+        meaning.potentials_for(found, element),
+        potentials_from(lines.all, lines.position, element),
+      )
+    }
+
+    header = lines.next("an element")
+    named = read_elements(header)
+    add_potential(edit found, header, named, read_potential(edit lines, named))
+  }
+
   found
 }
 
-fn read_potential(edit lines: Lines, edit found: Found) {
-  is_potential = begins_potential(lines.all, lines.position)
-  header = lines.next("an element")
-  named = read_elements(header)
+fn add_potential(edit found: Found, header: Line, named: [Element], potential: Potential) {
+  claim if succeeds { is_shared_potential(old found, found, named, potential) }
+
+  for at, element in named {
+    invariant is_shared_potential(old found, found, named[..at], potential)
+
+    potentials.add(edit found, header, element, potential)
+  }
+}
+
+spec fn is_shared_potential(
+  before: Found,
+  after: Found,
+  named: [Element],
+  potential: Potential,
+) -> Bool {
+  every element: Element {
+    meaning.potentials_for(after, element)
+      == meaning.potentials_for(before, element) + if named.has(element) { [potential] } else { [] }
+  }
+}
+
+fn read_potential(edit lines: Lines, named: [Element]) -> Potential {
+  claim lines.all == old lines.all
+  claim if succeeds {
+    potential_at(lines.all, old lines.position, named)
+      == PotentialRead { potential: result, end: lines.position }
+  }
+
   counts = lines.next("a potential")
-  if not is_potential or counts.words.size != 3 {
+  if counts.words.size != 3 or not is_potential(counts, lines.peek()) {
     fail counts.unexpected("a potential, as in \"Na-ECP 2 10\"")
   }
 
   lmax = potentials.read_lmax(counts, counts.words[1])
+  lightest = named.min_by(element => Int(element)) else panic("a header names an element")
+  core = potentials.read_core(counts, counts.words[2], lightest)
   local = read_part(edit lines)
   var parts = List<Part>()
-  for _ in 0..lmax { parts.push(read_part(edit lines)) }
-  for element in named {
-    core = potentials.read_core(counts, counts.words[2], element)
-    own = Potential { core, local: copy local, parts: copy parts }
-    potentials.add(edit found, header, element, own)
+  while parts.size < lmax {
+    invariant lines.all == old lines.all and parts.size <= lmax
+    invariant parts_from(lines.all, old lines.position + 1, parts.size + 1)
+      == PartsRead { parts: [local] + parts, end: lines.position }
+
+    parts.push(read_part(edit lines))
   }
+
+  Potential { core, local, parts }
 }
 
 fn read_part(edit lines: Lines) -> Part {
-  if not has_blank_title(lines.all, lines.position) { _ = lines.next("a part of the potential") }
-  header = lines.next("a count of terms")
+  claim lines.all == old lines.all
+  claim if succeeds {
+    part_at(lines.all, old lines.position) == PartRead { terms: result, end: lines.position }
+  }
+
+  previous_number = lines.all.get(lines.position - 1)?.number
+  first = lines.next("a part of the potential")
+  header = if is_count(previous_number, first, lines.peek()) {
+    first
+  } else {
+    lines.next("a count of terms")
+  }
+
   if header.words.size > 1 { fail header.unexpected("a count of terms") }
   potentials.read_counted_part(edit lines, header, :coefficient_last)
 }
 
-// A title that's blank, or only a comment, isn't among the lines, so the one at `at` is the count.
-fn has_blank_title(lines: [Line], at: Size) -> Bool {
-  0 < at < lines.size - 1
-    and lines[at - 1].number < lines[at].number - 1
-    and potentials.has_only_numbers(lines[at + 1])
+// A title that's blank, or only a comment, isn't among the lines. Then a part's first line is its
+// count, which has a gap before it and a term after it.
+fn is_count(previous_number: Int?, first: Line, next: Line?) -> Bool {
+  previous_number is some(before)
+    and before + 1 < first.number
+    and next is some(after)
+    and potentials.has_only_numbers(after)
 }
 
 // The grammar. This is what the file gives the element.
-spec fn file_gives(lines: [Line], element: Element) -> [Function]? {
+spec fn file_gives(lines: [Line], element: Element) -> Share? {
   at = meaning.after_harmonics(lines)
   has_separator = lines.get(at) is some(line) and line.is_only(separator)
   sections_from(lines, if has_separator { at + 1 } else { at }, element)
 }
 
-spec fn sections_from(lines: [Line], at: Int, element: Element) -> [Function]? {
+spec fn sections_from(lines: [Line], at: Int, element: Element) -> Share? {
   decreases lines.size - at
 
-  header = lines.get(at) else return []
+  if at == lines.size or is_potential(lines.get(at + 1), lines.get(at + 2)) {
+    return meaning.only_potentials(potentials_from(lines, at, element))
+  }
+
+  header = try lines.get(at)
   section = try blocks_from(lines, at + 1)
   own = if (try elements_in(header)).has(element) { section.functions } else { [] }
-  meaning.joined(own, sections_from(lines, section.end, element))
+  sections_from(lines, section.end, element)?.after(own, [])
 }
 
 spec fn elements_in(header: Line) -> [Element]? {
@@ -287,6 +355,44 @@ spec fn scaled_row(row: [Number?], scale: Number) -> [Number?] {
 
 spec fn scaled_cell(cell: Number?, scale: Number) -> Number? {
   try scaled(try Exponent.of(try cell), scale)
+}
+
+spec fn potentials_from(lines: [Line], at: Int, element: Element) -> [Potential]? {
+  decreases lines.size - at
+
+  header = lines.get(at) else return []
+  named = try elements_in(header)
+  parsed = try potential_at(lines, at + 1, named)
+  own = if named.has(element) { [parsed.potential] } else { [] }
+  meaning.joined(own, potentials_from(lines, parsed.end, element))
+}
+
+spec fn potential_at(lines: [Line], at: Int, named: [Element]) -> PotentialRead? {
+  claim if result is some(parsed) { at < parsed.end }
+
+  [_, lmax, core] = (try lines.get(at)).words else return none
+  if any owner in named { meaning.core_in(core, owner) is none } { return none }
+  parts = try parts_from(lines, at + 1, (try meaning.lmax_in(lmax)) + 1)
+  parts.with_core(try meaning.core_in(core, try named.first()))
+}
+
+spec fn parts_from(lines: [Line], at: Int, count: Int) -> PartsRead? {
+  decreases count
+  claim if result is some(parsed) { at <= parsed.end }
+
+  if count <= 0 { return PartsRead { parts: [], end: at } }
+  earlier = try parts_from(lines, at, count - 1)
+  last = try part_at(lines, earlier.end)
+  PartsRead { parts: earlier.parts + [last.terms], end: last.end }
+}
+
+spec fn part_at(lines: [Line], at: Int) -> PartRead? {
+  claim if result is some(part) { at < part.end }
+
+  has_title = not is_count(lines.get(at - 1)?.number, try lines.get(at), lines.get(at + 1))
+  count_at = if has_title { at + 1 } else { at }
+  if (try lines.get(count_at)).words.size > 1 { return none }
+  meaning.counted_part_at(lines, count_at, :coefficient_last)
 }
 
 pub fn write(sections: [Section]) -> Text {

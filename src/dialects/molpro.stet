@@ -13,7 +13,7 @@ import ../blocks { Block }
 import ../elements { Element }
 import ../number { Number }
 import ../potential { Part, Potential }
-import ./meaning { Parsed }
+import ./meaning { Parsed, PartRead, PartsRead, PotentialRead, Share }
 import ./potentials { Found }
 import ./reading { Line, Lines, Refusal }
 import ./writing { Section }
@@ -31,7 +31,7 @@ pub fn read(text: Str) -> BasisSet {
   claim if succeeds {
     meaning.has_no_empty_entry(result) and every element: Element {
       file_gives(cards_in(with_braces_apart(text)).all, element)
-        == some(meaning.functions_for(result, element))
+        == meaning.share_of(result, element)
     }
   }
 
@@ -44,14 +44,19 @@ pub fn read(text: Str) -> BasisSet {
   while not cards.skip("}") {
     invariant cards.all == all and meaning.has_no_empty_entry(set)
     invariant every element: Element {
-      file_gives(all, element) == meaning.joined(
-        meaning.functions_for(set, element),
-        blocks_from(all, cards.position, element),
-      )
+      file_gives(all, element) == blocks_from(all, cards.position, element)
+        ?.after(meaning.functions_for(set, element), meaning.potentials_for(found, element))
     }
 
     if is_at_potential(cards) {
-      read_potential(edit cards, edit found)
+      spec start = cards.position
+      add_potential(edit cards, edit found)
+      prove every element: Element {
+        potential_at(all, start, element) is some(parsed)
+          and blocks_from(all, start, element)
+            == blocks_from(all, cards.position, element)?.after([], parsed.own)
+      }
+
       continue
     }
 
@@ -65,8 +70,7 @@ pub fn read(text: Str) -> BasisSet {
   }
 
   is_closed = not is_at_potential(cards)
-  while is_at_potential(cards) { read_potential(edit cards, edit found) }
-  cards.require_end(after: if is_closed { "}" } else { "the last potential" })
+  read_after_braces(edit cards, edit found)
   if not is_closed and has_unended_card(text) {
     fail potentials.cut_short(cards, "semicolon or line ending")
   }
@@ -226,14 +230,65 @@ fn read_contraction(card: Line, exponent_count: Size) -> (Range, List<Number>) {
 
 fn is_at_potential(cards: Lines) -> Bool { cards.peek() is some(card) and card.starts_with("ecp") }
 
-// Here a card that begins with a number is a count or a term, and doesn't continue the one before.
-fn read_potential(edit cards: Lines, edit found: Found) {
+// Reads the rest of the file.
+fn read_after_braces(edit cards: Lines, edit found: Found) {
+  claim if succeeds {
+    every element: Element {
+      meaning.joined(
+        meaning.potentials_for(old found, element),
+        potentials_from(old cards.all, old cards.position, element),
+      ) == some(meaning.potentials_for(found, element))
+    }
+  }
+
+  while is_at_potential(cards) {
+    invariant cards.all == old cards.all
+    invariant every element: Element {
+      meaning.joined(
+        meaning.potentials_for(old found, element),
+        potentials_from(cards.all, old cards.position, element),
+      )
+        == meaning.joined(
+          meaning.potentials_for(found, element),
+          potentials_from(cards.all, cards.position, element),
+        )
+    }
+
+    add_potential(edit cards, edit found)
+  }
+
+  cards.require_end(after: "}")
+}
+
+fn add_potential(edit cards: Lines, edit found: Found) {
+  claim cards.all == old cards.all
+  claim if succeeds {
+    every element: Element {
+      potential_at(cards.all, old cards.position, element) is some(parsed)
+        and parsed.end == cards.position
+        and meaning.potentials_for(found, element)
+          == meaning.potentials_for(old found, element) + parsed.own
+    }
+  }
+
   header = cards.next("a potential")
   if not 4 <= header.words.size <= 5 {
     fail header.unexpected("a potential in full, as in \"ECP, Na, 10, 2\"")
   }
 
   element = header.read_symbol(header.words[1])
+  potentials.add(edit found, header, element, read_potential(edit cards, header, element))
+}
+
+// Here a card that begins with a number is a count or a term, and doesn't continue the one before.
+fn read_potential(edit cards: Lines, header: Line, element: Element) -> Potential {
+  require 4 <= header.words.size <= 5
+  claim cards.all == old cards.all
+  claim if succeeds {
+    potential_under(header, cards.all, old cards.position, element)
+      == PotentialRead { potential: result, end: cards.position }
+  }
+
   core = potentials.read_core(header, header.words[2], element)
   lmax = potentials.read_lmax(header, header.words[3])
   if header.words.get(4) is some(word) and not header.read_number(word).is_zero() {
@@ -242,30 +297,48 @@ fn read_potential(edit cards: Lines, edit found: Found) {
 
   local = read_part(edit cards)
   var parts = List<Part>()
-  for _ in 0..lmax { parts.push(read_part(edit cards)) }
+  while parts.size < lmax {
+    invariant cards.all == old cards.all and parts.size <= lmax
+    invariant parts_from(cards.all, old cards.position, parts.size + 1)
+      == PartsRead { parts: [local] + parts, end: cards.position }
+
+    parts.push(read_part(edit cards))
+  }
+
   if cards.peek() is some(card) and card.is_row() {
     fail card.refusal("lmax is {lmax}, so this part is extra")
   }
 
-  potentials.add(edit found, header, element, Potential { core, local, parts })
+  Potential { core, local, parts }
 }
 
 fn read_part(edit cards: Lines) -> Part {
+  claim cards.all == old cards.all
+  claim if succeeds {
+    part_at(cards.all, old cards.position) == PartRead { terms: result, end: cards.position }
+  }
+
   header = cards.next("a part of the potential")
   if header.words.size > 1 { fail header.unexpected("a count of terms") }
   potentials.read_counted_part(edit cards, header, :coefficient_last)
 }
 
 // The grammar. This is what the file gives the element.
-spec fn file_gives(cards: [Line], element: Element) -> [Function]? {
+spec fn file_gives(cards: [Line], element: Element) -> Share? {
   blocks_from(cards, meaning.after_harmonics(cards) + 2, element)
 }
 
-spec fn blocks_from(cards: [Line], at: Int, element: Element) -> [Function]? {
+spec fn blocks_from(cards: [Line], at: Int, element: Element) -> Share? {
   decreases cards.size - at
 
-  if (try cards.get(at)).is_only("}") {
-    return if at + 1 == cards.size { [] } else { none }
+  first = try cards.get(at)
+  if first.is_only("}") {
+    return meaning.only_potentials(potentials_from(cards, at + 1, element))
+  }
+
+  if first.starts_with("ecp") {
+    parsed = try potential_at(cards, at, element)
+    return blocks_from(cards, parsed.end, element)?.after([], parsed.own)
   }
 
   header = try card_at(cards, at)
@@ -276,7 +349,7 @@ spec fn blocks_from(cards: [Line], at: Int, element: Element) -> [Function]? {
     []
   }
 
-  meaning.joined(own, blocks_from(cards, block.end, element))
+  blocks_from(cards, block.end, element)?.after(own, [])
 }
 
 // A whole card, and the position after its last part.
@@ -362,6 +435,54 @@ spec fn is_in_range(cards: [Line], at: Int, position: Int) -> Bool {
       and range_in(card.line.words[1]) is some((first, last))
       and first <= position <= last)
     or is_in_range(cards, card.end, position)
+}
+
+spec fn potentials_from(cards: [Line], at: Int, element: Element) -> [Potential]? {
+  decreases cards.size - at
+
+  if at == cards.size { return [] }
+  if not (try cards.get(at)).starts_with("ecp") { return none }
+  parsed = try potential_at(cards, at, element)
+  meaning.joined(parsed.own, potentials_from(cards, parsed.end, element))
+}
+
+// A potential, if it's the element's own, and the position of the card after it.
+spec data Owned { own: [Potential], end: Int }
+
+spec fn potential_at(cards: [Line], at: Int, element: Element) -> Owned? {
+  claim if result is some(parsed) { at < parsed.end }
+
+  header = try cards.get(at)
+  owner = try elements.with_symbol(try header.words.get(1))
+  parsed = try potential_under(header, cards, at + 1, owner)
+  Owned { own: if owner == element { [parsed.potential] } else { [] }, end: parsed.end }
+}
+
+spec fn potential_under(header: Line, cards: [Line], at: Int, owner: Element) -> PotentialRead? {
+  claim if result is some(parsed) { at <= parsed.end }
+
+  [_, _, core, lmax, ..] = header.words else return none
+  if header.words.size > 5 { return none }
+  if header.words.get(4) is some(word) and not (try Number.parse(word)).is_zero() { return none }
+  parts = try parts_from(cards, at, (try meaning.lmax_in(lmax)) + 1)
+  parts.with_core(try meaning.core_in(core, owner))
+}
+
+spec fn parts_from(cards: [Line], at: Int, count: Int) -> PartsRead? {
+  decreases count
+  claim if result is some(parsed) { at <= parsed.end }
+
+  if count <= 0 { return PartsRead { parts: [], end: at } }
+  earlier = try parts_from(cards, at, count - 1)
+  last = try part_at(cards, earlier.end)
+  PartsRead { parts: earlier.parts + [last.terms], end: last.end }
+}
+
+spec fn part_at(cards: [Line], at: Int) -> PartRead? {
+  claim if result is some(part) { at < part.end }
+
+  if (try cards.get(at)).words.size > 1 { return none }
+  meaning.counted_part_at(cards, at, :coefficient_last)
 }
 
 pub fn write(sections: [Section], harmonics: Harmonics?) -> Text {
