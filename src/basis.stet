@@ -116,6 +116,8 @@ pub spec fn is_unstated(element: Element, set: BasisSet) -> Bool {
 
 // Returns the elements that have a potential, in the set's order.
 pub fn with_potential_in(set: BasisSet) -> List<Element> {
+  claim result == set.keys().filter(element => set.get(element)?.potential is not none)
+
   set.keys().filter(element => set[element].potential is not none)
 }
 

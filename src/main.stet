@@ -145,6 +145,13 @@ fn Output.write(self, take given: BasisSet) {
     }
   }
 
+  // No potential goes unnoted where the job has to ask for it.
+  claim if succeeds and @to is :gaussian | :gamess | :turbomole {
+    every element, entry in old given {
+      entry.potential is none or any note_potentials(named, _) returned _ { named.has(element) }
+    }
+  }
+
   set = basis.with_harmonics(given, @harmonics)
   text = dialect.write(set, @style()) catch MixedHarmonics(mixed) {
     reason = match mixed {
