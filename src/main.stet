@@ -28,7 +28,7 @@ type Command =
   | convert(file: cli.FileOrDash, Selection, Output)
   // assemble a set from several files, element by element
   | mix(Mix, Output)
-  // say whether two files define the same functions
+  // say whether two files define the same functions and potentials
   | compare(first: cli.FileOrDash, second: cli.FileOrDash, Selection)
 
 data Selection {
