@@ -117,9 +117,7 @@ fn nonzero_counts(terms: [Term]) -> Map<Term, Int> {
   claim are_counts(result, terms)
 
   var counts = Map<Term, Int>()
-  for at, term in terms {
-    invariant are_counts(counts, terms[..at])
-
+  for term in terms {
     if not term.coefficient.is_zero() { counts.increment(term) }
   }
 

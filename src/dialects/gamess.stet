@@ -154,7 +154,6 @@ fn read_potential(edit lines: Lines, header: Line, element: Element) -> Potentia
   local = read_part(edit lines)
   var parts = List<Part>()
   while parts.size < lmax {
-    invariant lines.all == old lines.all and parts.size <= lmax
     invariant parts_from(lines.all, old lines.position, parts.size + 1)
       == PartsRead { parts: [local] + parts, end: lines.position }
 

@@ -205,7 +205,6 @@ fn read_potentials(edit lines: Lines) -> Found {
 
   var found = Found()
   while lines.peek() is not none {
-    invariant lines.all == old lines.all
     invariant every element: Element {
       potentials_from(lines.all, old lines.position, element) == meaning.joined(
         meaning.potentials_for(found, element),
@@ -224,11 +223,7 @@ fn read_potentials(edit lines: Lines) -> Found {
 fn add_potential(edit found: Found, header: Line, named: [Element], potential: Potential) {
   claim if succeeds { is_shared_potential(old found, found, named, potential) }
 
-  for at, element in named {
-    invariant is_shared_potential(old found, found, named[..at], potential)
-
-    potentials.add(edit found, header, element, potential)
-  }
+  for element in named { potentials.add(edit found, header, element, potential) }
 }
 
 spec fn is_shared_potential(
@@ -261,7 +256,6 @@ fn read_potential(edit lines: Lines, named: [Element]) -> Potential {
   local = read_part(edit lines)
   var parts = List<Part>()
   while parts.size < lmax {
-    invariant lines.all == old lines.all and parts.size <= lmax
     invariant parts_from(lines.all, old lines.position + 1, parts.size + 1)
       == PartsRead { parts: [local] + parts, end: lines.position }
 

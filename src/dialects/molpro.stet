@@ -298,7 +298,6 @@ fn read_potential(edit cards: Lines, header: Line, element: Element) -> Potentia
   local = read_part(edit cards)
   var parts = List<Part>()
   while parts.size < lmax {
-    invariant cards.all == old cards.all and parts.size <= lmax
     invariant parts_from(cards.all, old cards.position, parts.size + 1)
       == PartsRead { parts: [local] + parts, end: cards.position }
 

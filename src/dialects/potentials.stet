@@ -51,9 +51,6 @@ pub fn read_counted_part(edit lines: Lines, header: Line, order: TermOrder) -> P
   while lines.peek() is some(line)
       and (has_only_numbers(line)
         or rows.size < declared and line.is_row() and line.words.size == 3) {
-    invariant lines.all == old lines.all and old lines.position <= lines.position
-    invariant rows == lines.all[old lines.position..lines.position]
-
     rows.push(lines.next("a term"))
   }
 
