@@ -1,7 +1,9 @@
 # Notes
 
 ## Open questions about the spec
-None.
+- Should an input be readable through a symbolic link that leads out of the `--out` folder, as with
+  `convert sets/a.gbs --out .` when `sets` is a link to another disk? Today the access limits deny
+  it, and nothing is written. Allowing it takes `may read anything` in package.stet.
 
 ## Rules that must always hold
 1. Every exponent and nonzero weight keeps its exact decimal value.
@@ -14,7 +16,7 @@ None.
 5. Two files are called the same exactly when they define the same functions and potentials, however
    they are laid out.
 6. A run that fails leaves no half-written output file, and `--out` never overwrites an input,
-   even one that's given as `- < FILE`.
+   even one that's given as `- < FILE`. With a folder, no output overwrites any of the run's inputs.
 7. An output in a dialect that can say spherical or cartesian never loses that word.
 8. A run whose output or notes were lost never exits with 0 or 1.
 9. An output calls an element's d and higher functions spherical or cartesian only if that element's
@@ -24,6 +26,9 @@ None.
     pairs one with another file's functions.
 12. Every number in a potential keeps its exact value and its place, through any chain of dialects.
 13. Files whose potentials differ for a compared element are never called the same.
+14. Each output in a folder is, byte for byte, what converting its input alone gives, and I get all
+    of its notes. So no output replaces another from the same run.
+15. If any input is refused, nothing in the folder changes.
 
 ## Other rules
 - A Gaussian scale factor is multiplied into its exponents exactly, as its square, and 1.00 is
@@ -47,6 +52,7 @@ None.
 - An element that two `--take` options name is refused. Each element taken from `--fallback` is
   reported on standard error.
 - Notes come after the output. If one can't be written, the run exits with 2 and its output stays.
+  With a folder, they come after all of the files, in the inputs' order, and before the paths.
 - An element that `--elements` lists has to be in each input, even for `compare`.
 - The word spherical or cartesian is dropped from a set that has only s and p functions, where it
   changes nothing.
@@ -66,3 +72,5 @@ None.
   and never a title.
 - Each term is one line, or one Molpro card.
 - A GAMESS potential has to be spelled out with GEN, so NONE is refused, like a library's name.
+- With a folder, an input that's given twice is refused, like any two whose outputs have one name.
+- With a folder, a bad input is reported ahead of any trouble with the outputs' names.
