@@ -166,3 +166,5 @@ pub table Element | symbol: Str {
   tennessine      | "Ts"
   oganesson       | "Og"
 }
+
+pub fn symbols_of(listed: [Element]) -> Text { listed.map(element => element.symbol).join(", ") }

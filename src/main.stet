@@ -3,13 +3,14 @@ import cli
 import io
 import system
 import unix { Stderr }
-import ./basis { BasisSet, Harmonics, Orbital }
+import ./basis { BasisSet, Harmonics }
 import ./compare
 import ./dialect { Dialect, MixedHarmonics, Style }
 import ./dialects/turbomole { SetName }
-import ./elements { Element, ElementList }
+import ./elements { ElementList, symbols_of }
 import ./layout { Layout }
 import ./mix { MixError, Request }
+import ./notes { Note }
 
 // There's one way to write a file. It comes after the read-back check, and the check that it isn't
 // an input.
@@ -133,7 +134,10 @@ fn refuse_stdin_twice(inputs: [cli.FileOrDash]) {
   }
 }
 
-fn Output.write(self, take given: BasisSet) {
+// An output that's ready to be written, and what to say once it has been.
+data Converted { text: Text, notes: List<Note> }
+
+fn Output.convert(self, take given: BasisSet) -> Converted {
   // The set keeps every function and potential, and only --harmonics can give an element a new
   // word.
   claim before dialect.write(set, _) {
@@ -145,10 +149,11 @@ fn Output.write(self, take given: BasisSet) {
     }
   }
 
-  // No potential goes unnoted where the job has to ask for it.
-  claim if succeeds and @to is :gaussian | :gamess | :turbomole {
-    every element, entry in old given {
-      entry.potential is none or any note_potentials(named, _) returned _ { named.has(element) }
+  // The result is that set's text, with the notes that it calls for.
+  claim dialect.write.calls.size <= 1
+  claim if succeeds {
+    any dialect.write(set, _) returned text {
+      result.text == text and notes.covers(result.notes, set, @to)
     }
   }
 
@@ -163,37 +168,19 @@ fn Output.write(self, take given: BasisSet) {
     fail Trouble { message: "{reason}, so choose with --harmonics" }
   }
 
-  io.save_or_print(@out?.path(), add => add(text))
-  stated = basis.harmonics_in(set).map(kind => "{kind.name}")
-  if not stated.is_empty() and not @to.records_harmonics() {
-    note(
-      "a {@to.name} file can't say that its functions are {stated.join(" and ")}, so say that in the job"
-    )
-  }
-
-  note_hazards(set)
-  cored = basis.with_potential_in(set)
-  if not cored.is_empty() and not @to.applies_potentials() { note_potentials(cored, @to) }
+  Converted { text, notes: notes.due(set, @to) }
 }
 
-// Points out what could spoil a calculation, though the output is true to its inputs.
-fn note_hazards(set: BasisSet) {
-  // No unstated element and no repeat goes without its note.
-  claim if succeeds {
-    every element, _ in set {
-      not basis.is_unstated(element, set)
-        or any note_unstated(named) returned _ { named.has(element) }
-    }
-  }
+fn Output.write(self, take given: BasisSet) {
+  converted = @convert(given)
+  io.save_or_print(@out?.path(), add => add(converted.text))
+  write_notes(converted)
+}
 
+fn write_notes(converted: Converted) {
   claim if succeeds {
-    every element, entry in set {
-      every orbital: Orbital {
-        not basis.has_repeat(entry.functions, orbital)
-          or any note_repeats(named, orbitals) returned _ {
-            named == element and orbitals.has(orbital)
-          }
-      }
+    every due in converted.notes {
+      any note(message) returned _ { message == due.message() }
     }
   }
 
@@ -201,40 +188,8 @@ fn note_hazards(set: BasisSet) {
     every Stderr.write(_) returned outcome { outcome is :done }
   }
 
-  unstated = basis.unstated_in(set)
-  if not unstated.is_empty() { note_unstated(unstated) }
-  for element, entry in set {
-    orbitals = entry.repeated_orbitals()
-    if not orbitals.is_empty() { note_repeats(element, orbitals) }
-  }
+  for due in converted.notes { note(due.message()) }
 }
-
-fn note_unstated(unstated: [Element]) {
-  claim if succeeds { Stderr.write returned :done }
-
-  note(
-    "spherical or cartesian isn't stated for {symbols_of(unstated)}, so the program that reads "
-      + "the file will use its own default (see --harmonics)"
-  )
-}
-
-fn note_repeats(element: Element, orbitals: [Orbital]) {
-  claim if succeeds { Stderr.write returned :done }
-
-  letters = orbitals.map(orbital => "{orbital.name}").join(", ")
-  note("{element.symbol} repeats one or more functions ({letters}), and every copy was written")
-}
-
-fn note_potentials(cored: [Element], target: Dialect) {
-  claim if succeeds { Stderr.write returned :done }
-
-  note(
-    "the output has a potential for {symbols_of(cored)}, and the job must ask for each potential, "
-      + "or {target.name} won't use it"
-  )
-}
-
-fn symbols_of(listed: [Element]) -> Text { listed.map(element => element.symbol).join(", ") }
 
 fn convert_file(file: cli.FileOrDash, selection: Selection, output: Output) {
   claim before read_set(input) { is_protected(input) }
@@ -284,6 +239,8 @@ fn lacks(request: Request, files: [cli.FileOrDash]) -> Text {
 }
 
 fn note(message: Str) {
+  claim if succeeds { Stderr.write returned :done }
+
   if Stderr.write("basis: note: {system.unquoted_line(message)}\n") is :failed(reason) {
     fail io.Error { path: "standard error", reason }
   }
@@ -342,9 +299,11 @@ fn main() -> u8 {
   claim never uses Log except [report, cli.report, Stderr.write]
 
   // And a set is never written without the notes that it calls for.
-  claim result == trouble or after dialect.write(set, _) returned _ {
-    any note_hazards(noted) returned _ { identical(noted, set) }
-  }
+  claim never uses dialect.write except [Output.convert]
+  claim result == trouble
+    or after Output.convert(_, _) returned converted {
+      any write_notes(noted) returned _ { noted == converted }
+    }
 
   code = run_command_line()
   if code != trouble and Stdout.flush() is :failed(reason) {

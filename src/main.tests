@@ -483,7 +483,7 @@ fn SampleFile.text_for(self, symbol: Str) -> Text {
 // The samples spell each number in one way, so two are the same if they have the same rows.
 fn SampleFile.repeated_letters(self) -> List<Text> {
   var letters = List<Text>()
-  for orbital in Orbital.all {
+  for orbital in basis.Orbital.all {
     spelled =
       @samples().filter(sample => sample.orbital == orbital).map(sample => rows_of(sample).sorted())
     if spelled.any(one => spelled.count(other => other == one) > 1) {
@@ -1071,7 +1071,7 @@ test "whatever each file of a mix has, functions and a potential come from the s
     }
 
     done = run_command("mix -t Na=file1 -t K=file2 --fallback file3 --to {target.name}")
-    origins: List<(Element, Int, Holding)> = [
+    origins: List<(elements.Element, Int, Holding)> = [
       if first.0 is :nothing { (:sodium, 3, spare.0) } else { (:sodium, 1, first.0) },
       if second.1 is :nothing { (:potassium, 3, spare.1) } else { (:potassium, 2, second.1) },
     ]

@@ -1,0 +1,81 @@
+// What the user has to be told about an output, though it's true to its inputs.
+import ./basis { BasisSet, Harmonics, Orbital }
+import ./dialect { Dialect }
+import ./elements { Element, symbols_of }
+
+pub type Note =
+  | unrecorded(List<Harmonics>, Dialect)
+  | unstated(List<Element>)
+  | repeats(Element, List<Orbital>)
+  | potentials(List<Element>, Dialect)
+
+// Returns the notes that a set calls for when it's written in this dialect.
+pub fn due(set: BasisSet, target: Dialect) -> List<Note> {
+  claim covers(result, set, target)
+
+  var notes = List<Note>()
+  stated = basis.harmonics_in(set)
+  if not stated.is_empty() and not target.records_harmonics() {
+    notes.push(:unrecorded(stated, target))
+  }
+
+  unstated = basis.unstated_in(set)
+  if not unstated.is_empty() { notes.push(:unstated(unstated)) }
+  for element, entry in set {
+    orbitals = entry.repeated_orbitals()
+    if not orbitals.is_empty() { notes.push(:repeats(element, orbitals)) }
+  }
+
+  cored = basis.with_potential_in(set)
+  if not cored.is_empty() and not target.applies_potentials() {
+    notes.push(:potentials(cored, target))
+  }
+
+  notes
+}
+
+// No unstated element and no repeat goes without its note, and nor does a potential where the job
+// has to ask for it.
+pub spec fn covers(notes: [Note], set: BasisSet, target: Dialect) -> Bool {
+  every element, entry in set {
+    (not basis.is_unstated(element, set) or names_unstated(notes, element))
+      and (every orbital: Orbital {
+        not basis.has_repeat(entry.functions, orbital) or names_repeat(notes, element, orbital)
+      })
+      and if entry.potential is not none and target is :gaussian | :gamess | :turbomole {
+        names_potential(notes, element)
+      }
+  }
+}
+
+spec fn names_unstated(notes: [Note], element: Element) -> Bool {
+  any note in notes { note is :unstated(named) and named.has(element) }
+}
+
+spec fn names_repeat(notes: [Note], element: Element, orbital: Orbital) -> Bool {
+  any note in notes {
+    note is :repeats(named, orbitals) and named == element and orbitals.has(orbital)
+  }
+}
+
+spec fn names_potential(notes: [Note], element: Element) -> Bool {
+  any note in notes { note is :potentials(named, _) and named.has(element) }
+}
+
+pub fn Note.message(self) -> Text {
+  match self {
+    :unrecorded(stated, target) => {
+      kinds = stated.map(kind => "{kind.name}").join(" and ")
+      "a {target.name} file can't say that its functions are {kinds}, so say that in the job"
+    }
+    :unstated(named) =>
+      "spherical or cartesian isn't stated for {symbols_of(named)}, so the program that reads "
+        + "the file will use its own default (see --harmonics)"
+    :repeats(element, orbitals) => {
+      letters = orbitals.map(orbital => "{orbital.name}").join(", ")
+      "{element.symbol} repeats one or more functions ({letters}), and every copy was written"
+    }
+    :potentials(named, target) => "the output has a potential for {symbols_of(named)}, and the job must ask for each potential, "
+      + "or {target.name} won't use it"
+  }
+}
