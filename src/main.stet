@@ -10,11 +10,12 @@ import ./dialects/turbomole { SetName }
 import ./elements { ElementList, symbols_of }
 import ./layout { Layout }
 import ./mix { MixError, Request }
+import ./naming
 import ./notes { Note }
 
-// There's one way to write a file. It comes after the read-back check, and the check that it isn't
-// an input.
-claim never uses files except [files.read, io.save_or_print]
+// There's one way to write a single output, and one to write into a folder. Each comes after the
+// read-back check, and the check that it isn't an input.
+claim never uses files except [files.read, io.save_or_print, io.save]
 
 claim before io.save_or_print(target, _) {
   dialect.write returned _
@@ -25,12 +26,14 @@ claim before io.save_or_print(target, _) {
 
 // Converts, mixes and compares basis sets. An input's dialect is recognized from its contents.
 type Command =
-  // write a set in another dialect or layout
-  | convert(file: cli.FileOrDash, Selection, Output)
+  // write a set in another dialect or layout, or several into the folder that --out names
+  | convert(files: Inputs, Selection, Output)
   // assemble a set from several files, element by element
   | mix(Mix, Output)
   // say whether two files define the same functions and potentials
   | compare(first: cli.FileOrDash, second: cli.FileOrDash, Selection)
+
+type Inputs = List<cli.FileOrDash> where it.size > 0, "at least one is needed"
 
 data Selection {
   elements: ElementList?,  // use only these elements, such as H or C,N-F
@@ -174,13 +177,13 @@ fn Output.convert(self, take given: BasisSet) -> Converted {
 fn Output.write(self, take given: BasisSet) {
   converted = @convert(given)
   io.save_or_print(@out?.path(), add => add(converted.text))
-  write_notes(converted)
+  write_notes(converted, prefix: "")
 }
 
-fn write_notes(converted: Converted) {
+fn write_notes(converted: Converted, prefix: Str) {
   claim if succeeds {
     every due in converted.notes {
-      any note(message) returned _ { message == due.message() }
+      any note(message) returned _ { message == prefix + due.message() }
     }
   }
 
@@ -188,7 +191,19 @@ fn write_notes(converted: Converted) {
     every Stderr.write(_) returned outcome { outcome is :done }
   }
 
-  for due in converted.notes { note(due.message()) }
+  for due in converted.notes { note(prefix + due.message()) }
+}
+
+fn convert_files(files: Inputs, selection: Selection, output: Output) {
+  if output.out is some(out) and io.stat(out.path())?.kind == :folder {
+    names = convert_into(out.path(), files, selection, output)
+    return print_paths(out, names)
+  }
+
+  [file] = files
+    else fail Trouble { message: "several inputs need --out to name a folder that exists" }
+
+  convert_file(file, selection, output)
 }
 
 fn convert_file(file: cli.FileOrDash, selection: Selection, output: Output) {
@@ -196,6 +211,44 @@ fn convert_file(file: cli.FileOrDash, selection: Selection, output: Output) {
 
   output.refuse_overwriting([file])
   output.write(selection.read(file))
+}
+
+// One input's output, and its name in the folder.
+data Planned { input: cli.FileOrDash, name: Text, converted: Converted }
+
+fn path_in(folder: Path, name: Str) -> Path { "{folder}/{name}" }
+
+// Returns the outputs' names. Their notes have been written by then, since a reader that stops
+// after a few paths ends the program.
+fn convert_into(folder: Path, files: Inputs, selection: Selection, output: Output) -> List<Text> {
+  if files.any(file => file.file() is none) {
+    fail Trouble { message: "standard input has no name, so it can't be converted into a folder" }
+  }
+
+  // Every output is ready before the folder changes, since any input may be refused.
+  plan = files.map(input => {
+    converted = output.convert(selection.read(input))
+    Planned { input, name: naming.output_name(input.text(), output.to), converted }
+  })
+
+  for planned in plan {
+    io.save(path_in(folder, planned.name), planned.converted.text)
+  }
+
+  for planned in plan {
+    write_notes(planned.converted, prefix: "{planned.input.text()}: ")
+  }
+
+  plan.map(planned => planned.name)
+}
+
+// A name's bytes are printed as they are, even if they aren't UTF-8.
+fn print_paths(folder: cli.File, names: [Text]) {
+  io.with_stdout(add => {
+    for name in names {
+      add(system.raw_name_bytes("{naming.shown_path(folder.text(), name)}\n"))
+    }
+  })
 }
 
 fn mix_files(options: Mix, output: Output) {
@@ -264,7 +317,7 @@ fn compare_files(first: cli.FileOrDash, second: cli.FileOrDash, selection: Selec
 
 fn run(command: Command) -> u8 {
   match command {
-    :convert(file, selection, output) => convert_file(file, selection, output)
+    :convert(files, selection, output) => convert_files(files, selection, output)
     :mix(options, output) => mix_files(options, output)
     :compare(first, second, selection) => return compare_files(first, second, selection)
   }
@@ -302,7 +355,7 @@ fn main() -> u8 {
   claim never uses dialect.write except [Output.convert]
   claim result == trouble
     or after Output.convert(_, _) returned converted {
-      any write_notes(noted) returned _ { noted == converted }
+      any write_notes(noted, _) returned _ { noted == converted }
     }
 
   code = run_command_line()

@@ -216,7 +216,7 @@ test "--elements narrows a conversion or a comparison, and every one has to be t
 test "the help describes each command" with scenarios {
   with_tool(() => {
     help = run_command("--help").stdout.words().list().join(" ")
-    expect help.contains("convert FILE write a set")
+    expect help.contains("convert [FILES...] write a set")
     expect help.contains("mix assemble a set")
     expect help.contains("compare FIRST SECOND say whether")
   })
@@ -1085,5 +1085,157 @@ test "whatever each file of a mix has, functions and a potential come from the s
           == if holding is :with_potential { mark } else { 0 }
       }
     }
+  })
+}
+
+const small_h = "H 0\nS 2 1.00\n 5.447178 0.156285\n 0.824547 0.904691\n****\n"
+const small = small_h + "O 0\nS 1 1.00\n 0.3023 1.0\nD 1 1.00\n 1.185 1.0\n****\n"
+
+const cored_sodium = "BASIS \"ao basis\" PRINT\nNa S\n 0.0221 1.0\nEND\nECP\nNa nelec 10\nNa ul\n1 175.550259 -10.0\nEND\n"
+
+fn small_turbomole(exponent: Str) -> Text {
+  "$basis\n*\nh small\n*\n 1 s\n {exponent} 1.0\n*\nhe small\n*\n 1 s\n 0.2976 1.0\n*\n$end\n"
+}
+
+// The folder `new` has a file that's no output, and an earlier run's output for `pair`.
+fn with_folder(scene: fn()) {
+  with_tool(() => {
+    write_file("new/README", "Converted sets.\n")
+    write_file("new/pair.nw", "what was there")
+    scene()
+  })
+}
+
+fn all_files() -> Map<Text, List<u8>> { scenarios.main_host().edit_disk(disk => copy disk.files) }
+
+fn expect_refused_with_no_change(command: Str, message: Str) {
+  before = all_files()
+  expect run_command(command, input: pair) == refused(message)
+  expect all_files() == before
+}
+
+fn from_input(input: Str, stderr: Str) -> Text {
+  stderr.replace("basis: note: ", "basis: note: {input}: ")
+}
+
+test "inputs in different dialects are converted into a folder" with scenarios {
+  with_folder(() => {
+    write_file("sets/lanl.nw", cored_sodium)
+    write_file("sets/small.gbs", small)
+    expect run_command("convert sets/lanl.nw sets/small.gbs --to molpro --out new")
+      == CommandResult {
+        stdout: "new/lanl.mpro\nnew/small.mpro\n",
+        stderr: from_input("sets/small.gbs", unstated_note("O")),
+      }
+
+    expect run_command("compare sets/lanl.nw new/lanl.mpro") == CommandResult { stdout: "same\n" }
+    expect read_file("new/README") == "Converted sets.\n"
+  })
+}
+
+test "outputs are named after their inputs, and replace an earlier run's" with scenarios {
+  with_folder(() => {
+    write_file("def2.v1.gbs", small)
+    write_file("job.2/basis", small_turbomole("0.122"))
+    write_file(".spare", small_h)
+    write_file("new/basis.nw", "BASIS\nH S\n 9.9 1.0\nEND\n")
+    expect run_command("convert def2.v1.gbs job.2/basis .spare --elements H --to nwchem -o new/")
+      == CommandResult { stdout: "new/def2.v1.nw\nnew/basis.nw\nnew/.spare.nw\n" }
+    expect run_command("convert new/basis.nw --to gaussian")
+      == CommandResult { stdout: "H     0\nS    1   1.00\n     0.122     1.0\n****\n" }
+  })
+}
+
+test "even one input goes into a folder, and its notes name it" with scenarios {
+  with_folder(() => {
+    write_file("lanl.nw", cored_sodium)
+    expect run_command("convert lanl.nw --to gamess --out new") == CommandResult {
+      stdout: "new/lanl.gms\n",
+      stderr: "basis: note: lanl.nw: the output has a potential for Na, and the job must ask for "
+        + "each potential, or gamess won't use it\n",
+    }
+  })
+}
+
+test "an earlier output stays when a later input is refused" with scenarios {
+  with_folder(() => {
+    write_file("good.gbs", small_h)
+    write_file("short.gbs", small_h.replace("S 2", "S 3"))
+    write_file("new/good.tm", small_turbomole("0.75"))
+    expect_refused_with_no_change(
+      "convert good.gbs short.gbs --to turbomole --out new",
+      "short.gbs:2: the block's count is 3, but it has 2 rows",
+    )
+    expect run_command("convert new/good.tm --elements H --to gaussian")
+      == CommandResult { stdout: "H     0\nS    1   1.00\n     0.75     1.0\n****\n" }
+  })
+}
+
+test "only the first bad input is named, with no notes on the others" with scenarios {
+  (first, message) = each(
+    ("absent", "absent: no such file or folder"),
+    ("new", "new: it's a folder"),
+    ("miscounted", "miscounted:2: the block's count is 2, but it has 1 row"),
+    ("./dunning", "./dunning has no C"),
+  )
+  second = each("gone", "old", "stated")
+  with_folder(() => {
+    expect_refused_with_no_change(
+      "convert silent pair {first} {second} -e C --to nwchem -o new",
+      message,
+    )
+  })
+}
+
+test "several inputs need a folder that exists" with scenarios {
+  out = each("", "--out both.gms", "--out old", "--out absent/")
+  with_folder(() => {
+    write_file("a.gbs", small_h)
+    write_file("b.nw", cored_sodium)
+    expect_refused_with_no_change(
+      "convert a.gbs b.nw --to gamess {out}",
+      "several inputs need --out to name a folder that exists",
+    )
+  })
+}
+
+test "a folder takes no standard input, no mix and no layout that the dialect lacks"
+    with scenarios {
+  nameless = "standard input has no name, so it can't be converted into a folder"
+  (command, message) = each(
+    ("convert -", nameless),
+    ("convert pair -", nameless),
+    ("mix -t C=pair", "new: it's a folder"),
+    ("convert pair pople --layout sp", "molpro has no sp layout, so use general or separate"),
+  )
+  with_folder(() => expect_refused_with_no_change("{command} --to molpro -o new", message))
+}
+
+test "each output and its notes are what its input alone gives" (
+  first: SampleFile,
+  second: SampleFile,
+  target: Dialect,
+  is_separate: Bool,
+  chosen: Harmonics?,
+) with scenarios {
+  var options = "--to {target.name} --name mine"
+  if is_separate { options.add(" --layout separate") }
+  if chosen is some(kind) { options.add(" --harmonics {kind.name}") }
+  with_folder(() => {
+    write_file("first", first.text_for("O"))
+    write_file("second", second.text_for("O"))
+    write_file("cored", cored_sodium)
+    inputs = ["second", "cored", "first"]
+    done = run_command("convert {inputs.join(" ")} {options} -o new")
+    paths = done.stdout.lines()
+    expect done.exit_code == 0 and paths.size == inputs.size
+    var all_notes = ""
+    for at, input in inputs {
+      alone = run_command("convert {input} {options}")
+      expect paths[at].starts_with("new/{input}.") and read_file(paths[at]) == alone.stdout
+      all_notes.add(from_input(input, alone.stderr))
+    }
+
+    expect done.stderr == all_notes
   })
 }
