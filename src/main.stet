@@ -231,6 +231,8 @@ fn convert_into(folder: Path, files: Inputs, selection: Selection, output: Outpu
     Planned { input, name: naming.output_name(input.text(), output.to), converted }
   })
 
+  refuse_shared_names(plan)
+  refuse_replacing(folder, plan)
   for planned in plan {
     io.save(path_in(folder, planned.name), planned.converted.text)
   }
@@ -240,6 +242,46 @@ fn convert_into(folder: Path, files: Inputs, selection: Selection, output: Outpu
   }
 
   plan.map(planned => planned.name)
+}
+
+fn refuse_shared_names(plan: [Planned]) {
+  var owners = Map<Text, cli.FileOrDash>()
+  for planned in plan {
+    if owners.get(planned.name) is some(owner) { fail clash(owner, planned) }
+    owners[planned.name] = planned.input
+  }
+}
+
+fn clash(owner: cli.FileOrDash, planned: Planned) -> Trouble {
+  Trouble {
+    message: "{owner.text()} and {planned.input.text()} would both be written to {planned.name}",
+  }
+}
+
+// What makes two names the same file. Unlike `io.is_same_file`, it needn't be asked of every pair.
+type Identity = (Int, Int)
+
+fn identity(found: io.Stat) -> Identity { (found.device, found.inode) }
+
+// An output may replace only a plain file that isn't an input. A link could lead to an input, or to
+// another output.
+fn refuse_replacing(folder: Path, plan: [Planned]) {
+  var inputs = Map<Identity, cli.FileOrDash>()
+  for planned in plan {
+    if io.stat(path_of(planned.input)) is some(found) { inputs[identity(found)] = planned.input }
+  }
+
+  for planned in plan {
+    path = path_in(folder, planned.name)
+    found = io.stat_no_follow(path) else continue
+    if found.kind is not :file {
+      fail Trouble { message: "{path.display()} isn't a plain file, so no output can replace it" }
+    }
+
+    if inputs.get(identity(found)) is some(input) {
+      fail Trouble { message: "the output would overwrite the input {input.text()}" }
+    }
+  }
 }
 
 // A name's bytes are printed as they are, even if they aren't UTF-8.

@@ -1239,3 +1239,58 @@ test "each output and its notes are what its input alone gives" (
     expect done.stderr == all_notes
   })
 }
+
+test "two inputs whose outputs have the same name are refused" with scenarios {
+  other = each("sets/pair", "pair.gbs", "./pair", "pair")
+  with_folder(() => {
+    write_file("sets/pair", small)
+    write_file("pair.gbs", small)
+    expect_refused_with_no_change(
+      "convert pople pair dunning {other} --to nwchem -o new",
+      "pair and {other} would both be written to pair.nw",
+    )
+  })
+}
+
+test "no output in a folder overwrites an input" with scenarios {
+  (inputs, folder) = each(
+    ("new/kept.nw", "new"),
+    ("pair new/kept.nw", "./new/"),
+    ("pair new/kept.nw pople", "new/../new"),
+  )
+  with_folder(() => {
+    write_file("new/kept.nw", stated_oxygen)
+    expect_refused_with_no_change(
+      "convert {inputs} --to nwchem -o {folder}",
+      "the output would overwrite the input new/kept.nw",
+    )
+  })
+}
+
+test "an input may be in the folder, beside its output" with scenarios {
+  with_folder(() => {
+    write_file("new/pair.nw", "basis\nC SP\n0.5 1 -2\nend\n")
+    expect run_command("convert new/pair.nw --to gaussian -o new")
+      == CommandResult { stdout: "new/pair.gbs\n" }
+    expect read_file("new/pair.gbs") == combined_pair
+  })
+}
+
+test "a folder in an output's place is found before anything is written" with scenarios {
+  with_folder(() => {
+    write_file("new/pople.nw/inside", "")
+    expect_refused_with_no_change(
+      "convert pair pople --to nwchem -o new",
+      "new/pople.nw isn't a plain file, so no output can replace it",
+    )
+  })
+}
+
+test "a bad input is named ahead of any trouble with the outputs" with scenarios {
+  with_folder(() => {
+    expect_refused_with_no_change(
+      "convert pair pair absent --to nwchem -o new",
+      "absent: no such file or folder",
+    )
+  })
+}
