@@ -233,14 +233,14 @@ fn convert_into(folder: Path, files: Inputs, selection: Selection, output: Outpu
 
   refuse_shared_names(plan)
   refuse_replacing(folder, plan)
-  for planned in plan {
-    io.save(path_in(folder, planned.name), planned.converted.text)
+  var saved: Size = 0
+  save_all(folder, plan, edit saved) catch e {
+    // The outputs that were saved stay, so they need their notes.
+    note_all(plan[..saved])
+    fail e
   }
 
-  for planned in plan {
-    write_notes(planned.converted, prefix: "{planned.input.text()}: ")
-  }
-
+  note_all(plan)
   plan.map(planned => planned.name)
 }
 
@@ -281,6 +281,28 @@ fn refuse_replacing(folder: Path, plan: [Planned]) {
     if inputs.get(identity(found)) is some(input) {
       fail Trouble { message: "the output would overwrite the input {input.text()}" }
     }
+  }
+}
+
+// Counts the outputs in `saved` as it goes.
+fn save_all(folder: Path, plan: [Planned], edit saved: Size) {
+  // A disk that ignores case takes A.nw and a.nw for one name, which shows once the first is there.
+  var owners = Map<Identity, cli.FileOrDash>()
+  for at, planned in plan {
+    path = path_in(folder, planned.name)
+    if io.stat(path) is some(found) and owners.get(identity(found)) is some(owner) {
+      fail clash(owner, planned)
+    }
+
+    io.save(path, planned.converted.text)
+    saved = at + 1
+    if io.stat(path) is some(made) { owners[identity(made)] = planned.input }
+  }
+}
+
+fn note_all(plan: [Planned]) {
+  for planned in plan {
+    write_notes(planned.converted, prefix: "{planned.input.text()}: ")
   }
 }
 

@@ -1294,3 +1294,59 @@ test "a bad input is named ahead of any trouble with the outputs" with scenarios
     )
   })
 }
+
+test "when the disk fills up, the outputs that were saved still get their notes" with scenarios {
+  with_folder(() => {
+    write_file("new/dunning.nw", "what was there")
+    alone = run_command("convert silent --to nwchem")
+    scenarios.main_host().edit_disk(disk => { disk.free_bytes = alone.stdout.size + 10 })
+    expect run_command("convert silent dunning pair --to nwchem -o new") == CommandResult {
+      exit_code: 2,
+      stderr: from_input("silent", alone.stderr) + "basis: new/dunning.nw: the disk is full\n",
+    }
+
+    expect read_file("new/silent.nw") == alone.stdout
+    expect read_file("new/dunning.nw") == "what was there"
+    expect read_file("new/pair.nw") == "what was there"
+  })
+}
+
+test "names that differ only in case are two outputs, unless the disk takes them for one"
+    with scenarios {
+  ignores_case = each(false, true)
+  with_folder(() => {
+    scenarios.main_host().edit_disk(disk => { disk.ignores_case = ignores_case })
+    write_file("sets/PAIR", small_h)
+    done = run_command("convert pair sets/PAIR --to gaussian -o new")
+    expect done
+      == if ignores_case {
+        refused("pair and sets/PAIR would both be written to PAIR.gbs")
+      } else {
+        CommandResult { stdout: "new/pair.gbs\nnew/PAIR.gbs\n" }
+      }
+
+    expect read_file("new/pair.gbs") == combined_pair
+  })
+}
+
+test "whatever fails, each output in a folder is the old one or the new one" with scenarios {
+  name = each("pople", "pair")
+  with_folder(() => {
+    write_file("new/pople.nw", "basis=\{s,H,1}")
+    write_file("new/pair.nw", "basis=\{s,C,1}")
+    check_all_or_nothing("convert pople pair --to nwchem -o new", reads: [
+      "compare {name} new/{name}.nw",
+    ])
+  })
+}
+
+test "two runs that share a folder and one output act as if one ran after the other"
+    with scenarios {
+  with_folder(() => {
+    write_file("sets/pair", small_h)
+    check_concurrent(
+      "convert pople pair --to nwchem -o new",
+      "convert sets/pair dunning --to nwchem -o new",
+    )
+  })
+}
