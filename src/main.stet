@@ -24,6 +24,11 @@ claim before io.save_or_print(target, _) {
     }
 }
 
+claim before io.save(target, bytes, _) {
+  dialect.write returned _
+    and any refuse_replacing(folder, plan) returned _ { is_planned(target, bytes, folder, plan) }
+}
+
 // Converts, mixes and compares basis sets. An input's dialect is recognized from its contents.
 type Command =
   // write a set in another dialect or layout, or several into the folder that --out names
@@ -218,19 +223,51 @@ data Planned { input: cli.FileOrDash, name: Text, converted: Converted }
 
 fn path_in(folder: Path, name: Str) -> Path { "{folder}/{name}" }
 
+spec fn is_planned(target: Path, bytes: [u8], folder: Path, plan: [Planned]) -> Bool {
+  any planned in plan {
+    identical(target, path_in(folder, planned.name)) and bytes == planned.converted.text.bytes
+  }
+}
+
+// The set that was read from its input was converted, with just this result.
+spec fn is_from_its_input(planned: Planned) -> Bool {
+  any Selection.read(_, input) returned set {
+    identical(input, planned.input)
+      and any Output.convert(_, given) returned converted {
+        identical(given, set) and converted == planned.converted
+      }
+  }
+}
+
 // Returns the outputs' names. Their notes have been written by then, since a reader that stops
 // after a few paths ends the program.
 fn convert_into(folder: Path, files: Inputs, selection: Selection, output: Output) -> List<Text> {
+  // Nothing is saved until every input has been converted, and has a name to itself.
+  claim before io.save(target, bytes, _) {
+    any plan_outputs(inputs, _, _) returned plan {
+      identical(inputs, files)
+        and is_planned(target, bytes, folder, plan)
+        and any refuse_shared_names(checked) returned _ { identical(checked, plan[..]) }
+    }
+  }
+
+  // Then every output is saved, and gets its notes.
+  claim if succeeds {
+    any plan_outputs(inputs, _, _) returned plan {
+      identical(inputs, files)
+        and (any save_all(place, outputs, _) returned _ {
+          identical(place, folder) and identical(outputs, plan[..])
+        })
+        and any note_all(noted) returned _ { identical(noted, plan[..]) }
+    }
+  }
+
   if files.any(file => file.file() is none) {
     fail Trouble { message: "standard input has no name, so it can't be converted into a folder" }
   }
 
   // Every output is ready before the folder changes, since any input may be refused.
-  plan = files.map(input => {
-    converted = output.convert(selection.read(input))
-    Planned { input, name: naming.output_name(input.text(), output.to), converted }
-  })
-
+  plan = plan_outputs(files, selection, output)
   refuse_shared_names(plan)
   refuse_replacing(folder, plan)
   var saved: Size = 0
@@ -244,9 +281,49 @@ fn convert_into(folder: Path, files: Inputs, selection: Selection, output: Outpu
   plan.map(planned => planned.name)
 }
 
+fn plan_outputs(files: Inputs, selection: Selection, output: Output) -> List<Planned> {
+  // There's an output for each input, in order, and it's made from that input alone.
+  claim if succeeds {
+    result.size == files.size and every at, planned in result {
+      identical(planned.input, files[at]) and is_from_its_input(planned)
+    }
+  }
+
+  claim if succeeds {
+    every Output.convert(_, _) returned converted {
+      any planned in result { planned.converted == converted }
+    }
+  }
+
+  var plan = List<Planned>()
+  for done, input in files {
+    invariant plan.size == done
+    invariant every at, planned in plan {
+      identical(planned.input, files[at]) and is_from_its_input(planned)
+    }
+
+    invariant every Output.convert(_, _) returned converted {
+      any planned in plan { planned.converted == converted }
+    }
+
+    converted = output.convert(selection.read(input))
+    plan.push(Planned { input, name: naming.output_name(input.text(), output.to), converted })
+  }
+
+  plan
+}
+
 fn refuse_shared_names(plan: [Planned]) {
+  claim fails == any at, planned in plan {
+    any earlier in plan[..at] { earlier.name == planned.name }
+  }
+
   var owners = Map<Text, cli.FileOrDash>()
-  for planned in plan {
+  for at, planned in plan {
+    invariant every name: Text {
+      owners.has(name) == any earlier in plan[..at] { earlier.name == name }
+    }
+
     if owners.get(planned.name) is some(owner) { fail clash(owner, planned) }
     owners[planned.name] = planned.input
   }
@@ -266,8 +343,30 @@ fn identity(found: io.Stat) -> Identity { (found.device, found.inode) }
 // An output may replace only a plain file that isn't an input. A link could lead to an input, or to
 // another output.
 fn refuse_replacing(folder: Path, plan: [Planned]) {
+  // Every input and every output's place is looked up, and no file turns up as both.
+  claim if succeeds {
+    every planned in plan {
+      io.stat(path_of(planned.input)) returned _
+        and io.stat_no_follow(path_in(folder, planned.name)) returned _
+    }
+  }
+
+  claim if succeeds {
+    every io.stat_no_follow(_) returned output {
+      if output is some(there) {
+        there.kind is :file and every io.stat(_) returned input {
+          if input is some(found) { not there.is_same_file(found) }
+        }
+      }
+    }
+  }
+
   var inputs = Map<Identity, cli.FileOrDash>()
   for planned in plan {
+    invariant every io.stat(_) returned input {
+      if input is some(found) { inputs.has(identity(found)) }
+    }
+
     if io.stat(path_of(planned.input)) is some(found) { inputs[identity(found)] = planned.input }
   }
 
@@ -286,6 +385,14 @@ fn refuse_replacing(folder: Path, plan: [Planned]) {
 
 // Counts the outputs in `saved` as it goes.
 fn save_all(folder: Path, plan: [Planned], edit saved: Size) {
+  claim if succeeds {
+    every planned in plan {
+      any io.save(target, bytes, _) returned _ {
+        identical(target, path_in(folder, planned.name)) and bytes == planned.converted.text.bytes
+      }
+    }
+  }
+
   // A disk that ignores case takes A.nw and a.nw for one name, which shows once the first is there.
   var owners = Map<Identity, cli.FileOrDash>()
   for at, planned in plan {
@@ -301,6 +408,16 @@ fn save_all(folder: Path, plan: [Planned], edit saved: Size) {
 }
 
 fn note_all(plan: [Planned]) {
+  claim if succeeds {
+    every planned in plan {
+      any write_notes(noted, _) returned _ { noted == planned.converted }
+    }
+  }
+
+  claim if succeeds {
+    every Stderr.write(_) returned outcome { outcome is :done }
+  }
+
   for planned in plan {
     write_notes(planned.converted, prefix: "{planned.input.text()}: ")
   }
@@ -317,6 +434,9 @@ fn print_paths(folder: cli.File, names: [Text]) {
 
 fn mix_files(options: Mix, output: Output) {
   claim before read_set(input) { is_protected(input) }
+  claim if succeeds {
+    every Stderr.write(_) returned outcome { outcome is :done }
+  }
 
   files = options.parts.map(part => part.1)
   var inputs = copy files

@@ -22,6 +22,18 @@ pub fn due(set: BasisSet, target: Dialect) -> List<Note> {
   unstated = basis.unstated_in(set)
   if not unstated.is_empty() { notes.push(:unstated(unstated)) }
   for element, entry in set {
+    invariant every other, _ in set {
+      not basis.is_unstated(other, set) or names_unstated(notes, other)
+    }
+
+    invariant every other, done in set {
+      every orbital: Orbital {
+        _rest.has(other)
+          or not basis.has_repeat(done.functions, orbital)
+          or names_repeat(notes, other, orbital)
+      }
+    }
+
     orbitals = entry.repeated_orbitals()
     if not orbitals.is_empty() { notes.push(:repeats(element, orbitals)) }
   }
