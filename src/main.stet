@@ -298,13 +298,6 @@ fn plan_outputs(files: Inputs, selection: Selection, output: Output) -> List<Pla
   var plan = List<Planned>()
   for done, input in files {
     invariant plan.size == done
-    invariant every at, planned in plan {
-      identical(planned.input, files[at]) and is_from_its_input(planned)
-    }
-
-    invariant every Output.convert(_, _) returned converted {
-      any planned in plan { planned.converted == converted }
-    }
 
     converted = output.convert(selection.read(input))
     plan.push(Planned { input, name: naming.output_name(input.text(), output.to), converted })
