@@ -242,12 +242,15 @@ spec fn is_from_its_input(planned: Planned) -> Bool {
 // Returns the outputs' names. Their notes have been written by then, since a reader that stops
 // after a few paths ends the program.
 fn convert_into(folder: Path, files: Inputs, selection: Selection, output: Output) -> List<Text> {
-  // Nothing is saved until every input has been converted, and has a name to itself.
+  // Nothing is saved until every input has been converted, and the whole plan has been checked.
   claim before io.save(target, bytes, _) {
     any plan_outputs(inputs, _, _) returned plan {
       identical(inputs, files)
         and is_planned(target, bytes, folder, plan)
-        and any refuse_shared_names(checked) returned _ { identical(checked, plan[..]) }
+        and (any refuse_shared_names(checked) returned _ { identical(checked, plan[..]) })
+        and any refuse_replacing(place, checked) returned _ {
+          identical(place, folder) and identical(checked, plan[..])
+        }
     }
   }
 
@@ -534,6 +537,9 @@ fn main() -> u8 {
     or after Output.convert(_, _) returned converted {
       any write_notes(noted, _) returned _ { noted == converted }
     }
+
+  // Nor is a folder left unfinished without a failing exit code.
+  claim result == trouble or convert_into never failed
 
   code = run_command_line()
   if code != trouble and Stdout.flush() is :failed(reason) {
