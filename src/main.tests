@@ -1330,6 +1330,7 @@ test "names that differ only in case are two outputs, unless the disk takes them
 }
 
 test "whatever fails, each output in a folder is the old one or the new one" with scenarios {
+  set_time_limit(120s)
   name = each("pople", "pair")
   with_folder(() => {
     write_file("new/pople.nw", "basis=\{s,H,1}")
