@@ -63,3 +63,65 @@ three give a wrong set with exit code 0 and no warning.
    elsewhere. Nothing is written, but the message tells the user to edit package.stet.
 9. **The shell's `>` and `>>` can still spoil an input.** `convert x --to nwchem > x` leaves x empty,
    and `>> x` exits with 0 and leaves a file that's refused.
+
+## 2027-01-09, a second review, at 6912a96
+One more bug was found, and it's minor. No whole, well-formed file gave a wrong set or verdict, and
+nothing panicked. The code hasn't changed since the review above, so its bug and gaps still stand.
+
+### What was tried
+- About 3,000 runs of `compare` and 3,000 of `mix`, on files that a separate writer made from known
+  answers in all five dialects. They had shuffled blocks, odd spellings of numbers, scale factors,
+  each line ending, and titles such as `H 0` and `****`. Every verdict, listed difference, mix,
+  refusal and note was right. A mix's output was read by `compare`.
+- About 18,000 of those files with a word or two replaced, by extreme numbers among other things.
+  Only the exit code was checked, and it was always 0 or 2.
+- Files pasted together in each pair of dialects, about 35 odd files by hand, and UTF-16.
+- Named pipes, `<(...)`, `/dev/stdin`, `--out` onto a stream that's being appended to, non-blocking
+  pipes, a reader of 7,200 notes that stalls, and signals while reading.
+- An input replaced and a folder removed during a run, links that stay inside the folder, names in
+  other encodings, and a path of 3,800 bytes.
+- A number of a million digits, 2,000 functions in one block, a part of 200,000 terms, 30,000
+  functions compared in reverse order, and 100 MB of random bytes. None took over 3 seconds.
+
+File permissions weren't tried as an ordinary user, and again no chemistry program was at hand.
+
+### Bugs
+**1. `compare` garbles a file's name if it isn't UTF-8.**
+
+    echo 'basis={s,H,1}' > $'sch\xe4fer'
+    echo 'basis={s,C,1}' > $'sch\xf6fer'
+    basis compare $'sch\xe4fer' $'sch\xf6fer' | od -An -tx1
+
+- *Right answer:* `H: only in` and then the name, which is all that says which file has the element.
+  The name should have its own bytes, as in the paths that `convert` prints, or a readable escape,
+  as in the notes (`sch\x{e4}fer`). Old collections have such Latin-1 names.
+- *What it did:* it printed `f4 8f bb a4` for the byte `e4`, and `f4 8f bb b6` for `f6`. Those are
+  private-use characters, so neither name is that of a file, and a script that looks for its file's
+  name in the list finds nothing. The verdict and the exit code were right.
+
+### For the owner to decide
+Each of these was seen. The first two give a wrong set with exit code 0 and no warning, and the list
+of lost lines in README.md's Limits has neither.
+
+1. **An NWChem block that has lost its header joins the block before,** if they have as many columns.
+   With `H P` commented out and its row left in, `H S`, `0.122 1.0`, `#H P`, `0.727 1.0` gives one s
+   function of two terms, and no p function.
+2. **A Molpro potential that has lost its `ECP` card can be read as exponents.** The lines
+   `s,Na,0.5;`, `!ECP,Na,10,0;`, `1;` and `2,1.378,10.839;` give five s functions and no potential.
+   It takes a card with no `c` card just before, and only positive numbers in the potential. Should
+   a list of exponents go on past a semicolon?
+3. **A Molpro file that begins with `cartesian;` or `spherical;` is refused,** as not being "the start
+   of a basis set in a known dialect". It's accepted without the semicolon, which any other card may
+   have. A test allows this refusal, but README.md and NOTES.md don't mention it.
+4. **`mix` reads a file again for each `--take` that names it.** When `lib` was replaced during
+   `-t H=lib -t O=slow -t C=lib`, H came from the old version and C from the new, with exit code 0. A
+   named pipe that's given twice waits for a second writer, and a piped `/dev/stdin` that's given
+   twice is blamed for having no set. `-t H,C=lib` reads it once.
+5. **Standard input can go into a folder under another name.** `/dev/stdin` gives `new/stdin.mpro`, and
+   `<(zcat a.gz)` gives a name such as `new/63.mpro`, which the next such run replaces with another
+   set. Only `-` is refused.
+6. **A misspelled or shortened word just after NWChem's `BASIS` is taken for the set's name.** So
+   `BASIS spher` and `BASIS spherical, print` lose the word. The note on unstated elements does
+   appear.
+7. **A `K` block in a .gbs file is refused,** though README.md says that types go up to k. There,
+   l = 7 has to be `J`, and is written so. Whether Psi4 agrees couldn't be checked.
