@@ -224,6 +224,11 @@ test "the help describes each command" with scenarios {
 
 const cartesian_d = "cartesian\n****\nO 0\nD 1 1.00\n1.185 1\n****\nH 0\nS 1 1.00\n1 1\n****\n"
 
+fn reminder(target: Str, kind: Str, symbols: Str) -> Text {
+  "basis: note: a {target} file can't say that its functions are {kind} for {symbols}, so say that "
+    + "in the job\n"
+}
+
 test "spherical or cartesian is kept where the dialect can say it, and noted elsewhere"
     with scenarios {
   with_tool(() => {
@@ -232,7 +237,7 @@ test "spherical or cartesian is kept where the dialect can say it, and noted els
     expect run_command("convert - --to nwchem", input: molpro.stdout).stdout
       .starts_with("BASIS \"ao basis\" SPHERICAL PRINT\n")
     expect run_command("convert dunning --to gaussian").stderr
-      == "basis: note: a gaussian file can't say that its functions are spherical, so say that in the job\n"
+      == reminder("gaussian", "spherical", "O")
     expect run_command("convert dunning -e H --to gaussian").stderr == ""
   })
 }
@@ -333,7 +338,6 @@ test "an element isn't unstated with --harmonics, or with only s and p functions
 }
 
 test "the note on unstated elements doesn't replace any other" with scenarios {
-  reminder = "basis: note: a gaussian file can't say that its functions are spherical, so say that in the job\n"
   with_tool(() => {
     expect run_command("mix -t C=silent -t O=stated --to gaussian") == CommandResult {
       stdout: """
@@ -351,11 +355,59 @@ test "the note on unstated elements doesn't replace any other" with scenarios {
         ****
 
         """,
-      stderr: reminder + unstated_note("C"),
+      stderr: reminder("gaussian", "spherical", "O") + unstated_note("C"),
     }
 
     expect run_command("mix -t H,C=stated --fallback silent --to nwchem").stderr
       == unstated_note("C") + "basis: note: stated has no C, so it was taken from the fallback\n"
+  })
+}
+
+const cartesian_carbon = "BASIS \"ao basis\" CARTESIAN\nC S\n 0.16 1.0\nC D\n 0.8 1.0\nEND\n"
+
+const spherical_three =
+  "BASIS \"ao basis\" SPHERICAL\nH S\n 0.122 1.0\nN D\n 0.817 1.0\nO D\n 1.185 1.0\nEND\n"
+
+const unstated_three =
+  "O 0\nD 1 1.00\n 0.8 1.0\n****\nH 0\nS 1 1.00\n 0.161 1.0\n****\nC 0\nD 1 1.00\n 0.8 1.0\n****\n"
+
+test "each kind gets a reminder that names its elements, with spherical first" with scenarios {
+  with_tool(() => {
+    write_file("cart.nw", cartesian_carbon)
+    write_file("sph.nw", spherical_three)
+    expect run_command("mix -t C=cart.nw -t H,N,O=sph.nw --to gaussian") == CommandResult {
+      stdout: "C     0\nS    1   1.00\n     0.16     1.0\nD    1   1.00\n     0.8     1.0\n****\n"
+        + "H     0\nS    1   1.00\n     0.122     1.0\n****\n"
+        + "N     0\nD    1   1.00\n     0.817     1.0\n****\n"
+        + "O     0\nD    1   1.00\n     1.185     1.0\n****\n",
+      stderr: reminder("gaussian", "spherical", "N, O") + reminder("gaussian", "cartesian", "C"),
+    }
+  })
+}
+
+test "a reminder leaves out an unstated element" with scenarios {
+  with_tool(() => {
+    write_file("pople.gbs", unstated_three)
+    write_file("sph.nw", spherical_three)
+    expect run_command("mix -t C=pople.gbs -t O=sph.nw --to turbomole") == CommandResult {
+      stdout: "$basis\n*\nc custom\n*\n   1  d\n     0.8     1.0\n"
+        + "*\no custom\n*\n   1  d\n     1.185     1.0\n*\n$end\n",
+      stderr: reminder("turbomole", "spherical", "O") + unstated_note("C"),
+    }
+  })
+}
+
+test "a reminder names the elements that --harmonics settled, in each output's order"
+    with scenarios {
+  with_folder(() => {
+    write_file("pople.gbs", unstated_three)
+    write_file("sph.nw", spherical_three)
+    expect run_command("convert pople.gbs sph.nw --to gamess --harmonics cartesian --out new")
+      == CommandResult {
+        stdout: "new/pople.gms\nnew/sph.gms\n",
+        stderr: from_input("pople.gbs", reminder("gamess", "cartesian", "O, C"))
+          + from_input("sph.nw", reminder("gamess", "cartesian", "N, O")),
+      }
   })
 }
 
