@@ -161,7 +161,9 @@ fn Output.convert(self, take given: BasisSet) -> Converted {
   claim dialect.write.calls.size <= 1
   claim if succeeds {
     any dialect.write(set, _) returned text {
-      result.text == text and notes.covers(result.notes, set, @to)
+      result.text == text
+        and notes.covers(result.notes, set, @to)
+        and notes.tells_own_kinds(result.notes, set, @to)
     }
   }
 

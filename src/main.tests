@@ -554,13 +554,13 @@ test "a mix's refusal, words and notes agree with a plain model" (
   chosen: Harmonics?,
 ) with scenarios {
   parts = [("O", oxygen), ("H", hydrogen), ("C", carbon)]
-  var unstated = List<Str>(), words = List<Text>(), repeats = ""
+  var unstated = List<Str>(), words = Map<Text, List<Text>>(), repeats = ""
   for (symbol, file) in parts {
     letters = file.repeated_letters()
     if not letters.is_empty() { repeats.add(repeats_note(symbol, letters.join(", "))) }
     if file.samples().all(sample => sample.orbital is :s | :p) { continue }
     if (chosen else file.word) is some(kind) {
-      words.push_unique("{kind.name}")
+      words.get_or_insert(kind.name, []).push(symbol)
     } else {
       unstated.push(symbol)
     }
@@ -578,10 +578,10 @@ test "a mix's refusal, words and notes agree with a plain model" (
         == refused("the set is partly spherical and partly cartesian, so choose with --harmonics")
     } else {
       var notes = ""
-      if not can_say and not words.is_empty() {
-        kinds = words.sorted().reversed().join(" and ")
-        notes.add("basis: note: a {target.name} file can't say that its functions are {kinds}, ")
-        notes.add("so say that in the job\n")
+      for word in ["spherical", "cartesian"] {
+        if not can_say and words.get(word) is some(symbols) {
+          notes.add(reminder(target.name, word, symbols.join(", ")))
+        }
       }
 
       if not unstated.is_empty() { notes.add(unstated_note(unstated.join(", "))) }

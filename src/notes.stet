@@ -12,6 +12,7 @@ pub type Note =
 // Returns the notes that a set calls for when it's written in this dialect.
 pub fn due(set: BasisSet, target: Dialect) -> List<Note> {
   claim covers(result, set, target)
+  claim tells_own_kinds(result, set, target)
 
   var notes = List<Note>()
   stated = basis.harmonics_in(set)
@@ -58,6 +59,22 @@ pub spec fn covers(notes: [Note], set: BasisSet, target: Dialect) -> Bool {
         names_potential(notes, element)
       }
   }
+}
+
+// Where the output can't say spherical or cartesian, the user is told each stated element's own
+// kind. No element is ever said to have any other.
+pub spec fn tells_own_kinds(notes: [Note], set: BasisSet, target: Dialect) -> Bool {
+  every element: Element {
+    every kind: Harmonics {
+      names_kind(notes, element, kind)
+        == (target is :gaussian | :gamess | :turbomole and set.get(element)?.harmonics == kind)
+    }
+  }
+}
+
+// A reminder names no elements, so it speaks for them all.
+spec fn names_kind(notes: [Note], _element: Element, kind: Harmonics) -> Bool {
+  any note in notes { note is :unrecorded(kinds, _) and kinds.has(kind) }
 }
 
 spec fn names_unstated(notes: [Note], element: Element) -> Bool {
