@@ -29,6 +29,8 @@
 14. Each output in a folder is, byte for byte, what converting its input alone gives, and I get all
     of its notes. So no output replaces another from the same run.
 15. If any input is refused, nothing in the folder changes.
+16. When an output can't say spherical or cartesian, I'm told each stated element's own kind, and
+    never another's.
 
 ## Other rules
 - A Gaussian scale factor is multiplied into its exponents exactly, as its square, and 1.00 is
@@ -56,6 +58,8 @@
 - An element that `--elements` lists has to be in each input, even for `compare`.
 - The word spherical or cartesian is dropped from a set that has only s and p functions, where it
   changes nothing.
+- The reminders about spherical and cartesian come in that order, ahead of an output's other notes.
+  Each names its elements in the output's order, leaving out those with only s and p functions.
 - One note names all of the unstated elements, in the output's order. Each element with a repeat
   gets one note of its own.
 - When a mix is refused for having unstated elements, the message names them, even if the other

@@ -102,6 +102,13 @@ pub fn harmonics_in(set: BasisSet) -> List<Harmonics> {
   Harmonics.all.filter(kind => set.any((_, entry) => entry.harmonics == kind))
 }
 
+// Returns the elements that are said to be of this kind, in the set's order.
+pub fn stated_in(set: BasisSet, kind: Harmonics) -> List<Element> {
+  claim result == set.keys().filter(element => set.get(element)?.harmonics == kind)
+
+  set.keys().filter(element => set[element].harmonics == kind)
+}
+
 // Returns the elements that could be spherical or cartesian, though nobody has said which.
 pub fn unstated_in(set: BasisSet) -> List<Element> {
   claim result == set.keys().filter(element => is_unstated(element, set))

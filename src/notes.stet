@@ -4,7 +4,7 @@ import ./dialect { Dialect }
 import ./elements { Element, symbols_of }
 
 pub type Note =
-  | unrecorded(List<Harmonics>, Dialect)
+  | unrecorded(Harmonics, List<Element>, Dialect)
   | unstated(List<Element>)
   | repeats(Element, List<Orbital>)
   | potentials(List<Element>, Dialect)
@@ -14,15 +14,11 @@ pub fn due(set: BasisSet, target: Dialect) -> List<Note> {
   claim covers(result, set, target)
   claim tells_own_kinds(result, set, target)
 
-  var notes = List<Note>()
-  stated = basis.harmonics_in(set)
-  if not stated.is_empty() and not target.records_harmonics() {
-    notes.push(:unrecorded(stated, target))
-  }
-
+  var notes = reminders(set, target)
   unstated = basis.unstated_in(set)
   if not unstated.is_empty() { notes.push(:unstated(unstated)) }
   for element, entry in set {
+    invariant tells_own_kinds(notes, set, target)
     invariant every other, _ in set {
       not basis.is_unstated(other, set) or names_unstated(notes, other)
     }
@@ -42,6 +38,19 @@ pub fn due(set: BasisSet, target: Dialect) -> List<Note> {
   cored = basis.with_potential_in(set)
   if not cored.is_empty() and not target.applies_potentials() {
     notes.push(:potentials(cored, target))
+  }
+
+  notes
+}
+
+fn reminders(set: BasisSet, target: Dialect) -> List<Note> {
+  claim tells_own_kinds(result, set, target)
+
+  if target.records_harmonics() { return [] }
+  var notes = List<Note>()
+  for kind in Harmonics.all {
+    stated = basis.stated_in(set, kind)
+    if not stated.is_empty() { notes.push(:unrecorded(kind, stated, target)) }
   }
 
   notes
@@ -72,9 +81,10 @@ pub spec fn tells_own_kinds(notes: [Note], set: BasisSet, target: Dialect) -> Bo
   }
 }
 
-// A reminder names no elements, so it speaks for them all.
-spec fn names_kind(notes: [Note], _element: Element, kind: Harmonics) -> Bool {
-  any note in notes { note is :unrecorded(kinds, _) and kinds.has(kind) }
+spec fn names_kind(notes: [Note], element: Element, kind: Harmonics) -> Bool {
+  any note in notes {
+    note is :unrecorded(told, named, _) and told == kind and named.has(element)
+  }
 }
 
 spec fn names_unstated(notes: [Note], element: Element) -> Bool {
@@ -93,10 +103,9 @@ spec fn names_potential(notes: [Note], element: Element) -> Bool {
 
 pub fn Note.message(self) -> Text {
   match self {
-    :unrecorded(stated, target) => {
-      kinds = stated.map(kind => "{kind.name}").join(" and ")
-      "a {target.name} file can't say that its functions are {kinds}, so say that in the job"
-    }
+    :unrecorded(kind, named, target) =>
+      "a {target.name} file can't say that its functions are {kind.name} for {symbols_of(named)}, "
+        + "so say that in the job"
     :unstated(named) =>
       "spherical or cartesian isn't stated for {symbols_of(named)}, so the program that reads "
         + "the file will use its own default (see --harmonics)"
