@@ -1,8 +1,9 @@
 #!/usr/bin/env python3
-"""Converts into a real folder: links, odd names, lost output, and a large collection."""
+"""Converts into a real folder: links, odd names, lost output, overlapping runs and many sets."""
 import os
 import signal
 import subprocess
+from concurrent.futures import ThreadPoolExecutor
 
 PLAIN = b"basis={s,H,0.5}"
 UNSTATED = b"basis={d,C,0.8}"
@@ -103,6 +104,23 @@ def check_lost_output():
             )
 
 
+def check_overlap():
+    """A real disk gives a replaced file's inode number to the next new file."""
+    os.mkdir("jobs")
+    os.mkdir("shared")
+    stems = [str(number) for number in range(1, 21)]
+    for at, stem in enumerate(stems):
+        write(f"jobs/{stem}.mpro", f"basis={{s,C,{at}.5}}".encode())
+    inputs = [f"jobs/{stem}.mpro" for stem in stems]
+    paths = [f"shared/{stem}.nw" for stem in stems]
+    with ThreadPoolExecutor(4) as pool:
+        for done in pool.map(lambda _: convert(*inputs, "-o", "shared"), range(40)):
+            assert (done.stdout.decode().splitlines(), done.stderr) == (paths, b""), done
+    assert len(os.listdir("shared")) == len(paths)
+    for source, path in zip(inputs, paths):
+        assert read(path) == convert(source).stdout
+
+
 def check_collection():
     """More sets than any library has, run twice so that every output is replaced."""
     os.mkdir("sets")
@@ -127,4 +145,5 @@ write("unstated", UNSTATED)
 check_links()
 check_odd_names()
 check_lost_output()
+check_overlap()
 check_collection()
