@@ -31,6 +31,7 @@
 15. If any input is refused, nothing in the folder changes.
 16. When an output can't say spherical or cartesian, I'm told each stated element's own kind, and
     never another's.
+17. A run into a folder reports a clash only if two of its own outputs really would be one file.
 
 ## Other rules
 - A Gaussian scale factor is multiplied into its exponents exactly, as its square, and 1.00 is

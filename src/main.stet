@@ -2,6 +2,7 @@
 import cli
 import io
 import system
+import unicode
 import unix { Stderr }
 import ./basis { BasisSet, Harmonics }
 import ./compare
@@ -122,10 +123,24 @@ fn Output.refuse_overwriting(self, inputs: [cli.FileOrDash]) {
   for input in inputs {
     // Someone may type a set at the terminal that shows the output.
     if input.file() is none and Terminal.is_terminal(:input) { continue }
-    if io.is_same_file(out.path(), path_of(input)) {
-      named = if input.file() is none { "standard input" } else { "the input {input.text()}" }
-      fail Trouble { message: "the output would overwrite {named}" }
-    }
+    if is_one_file(out.path(), path_of(input)) { fail overwrites(input) }
+  }
+}
+
+fn overwrites(input: cli.FileOrDash) -> Trouble {
+  named = if input.file() is none { "standard input" } else { "the input {input.text()}" }
+  Trouble { message: "the output would overwrite {named}" }
+}
+
+// Another run may replace a file between two lookups, and the disk may then give its identity to
+// some other file. So the answer counts only if `first` stayed as it was.
+fn is_one_file(first: Path, second: Path) -> Bool {
+  claim if succeeds { io.is_same_file(first, second) returned result }
+
+  loop {
+    before = io.stat(first)
+    is_same = io.is_same_file(first, second)
+    if io.stat(first) == before { return is_same }
   }
 }
 
@@ -333,7 +348,8 @@ fn clash(owner: cli.FileOrDash, planned: Planned) -> Trouble {
   }
 }
 
-// What makes two names the same file. Unlike `io.is_same_file`, it needn't be asked of every pair.
+// What makes two names the same file, until it's replaced. Unlike `is_one_file`, it needn't be
+// asked of every pair.
 type Identity = (Int, Int)
 
 fn identity(found: io.Stat) -> Identity { (found.device, found.inode) }
@@ -341,43 +357,65 @@ fn identity(found: io.Stat) -> Identity { (found.device, found.inode) }
 // An output may replace only a plain file that isn't an input. A link could lead to an input, or to
 // another output.
 fn refuse_replacing(folder: Path, plan: [Planned]) {
-  // Every input and every output's place is looked up, and no file turns up as both.
   claim if succeeds {
-    every planned in plan {
-      io.stat(path_of(planned.input)) returned _
-        and io.stat_no_follow(path_in(folder, planned.name)) returned _
-    }
+    every planned in plan { is_free(path_in(folder, planned.name), plan) }
   }
 
-  claim if succeeds {
-    every io.stat_no_follow(_) returned output {
-      if output is some(there) {
-        there.kind is :file and every io.stat(_) returned input {
-          if input is some(found) { not there.is_same_file(found) }
-        }
+  before = plan.map(planned => io.stat(path_of(planned.input)))
+  outputs = plan.map(planned => io.stat_no_follow(path_in(folder, planned.name)))
+
+  // An input's identity is no use if another run replaced it while the outputs were looked up.
+  var steady = Map<Identity, cli.FileOrDash>(), changed = List<cli.FileOrDash>()
+  for at, planned in plan {
+    invariant every done in plan[..at] {
+      (any input in changed { identical(input, done.input) }) or any io.stat(path) returned found {
+        identical(path, path_of(done.input)) and found is some(own) and steady.has(identity(own))
       }
     }
+
+    if io.stat(path_of(planned.input)) is some(found) and before[at] == found {
+      steady[identity(found)] = planned.input
+    } else {
+      changed.push(planned.input)
+    }
   }
 
-  var inputs = Map<Identity, cli.FileOrDash>()
-  for planned in plan {
-    invariant every io.stat(_) returned input {
-      if input is some(found) { inputs.has(identity(found)) }
+  for at, planned in plan {
+    invariant every done in plan[..at] { is_free(path_in(folder, done.name), plan) }
+
+    path = path_in(folder, planned.name)
+    prove any io.stat_no_follow(asked) returned output {
+      identical(asked, path) and output == outputs[at]
     }
 
-    if io.stat(path_of(planned.input)) is some(found) { inputs[identity(found)] = planned.input }
-  }
-
-  for planned in plan {
-    path = path_in(folder, planned.name)
-    found = io.stat_no_follow(path) else continue
+    found = outputs[at] else continue
     if found.kind is not :file {
       fail Trouble { message: "{path.display()} isn't a plain file, so no output can replace it" }
     }
 
-    if inputs.get(identity(found)) is some(input) {
-      fail Trouble { message: "the output would overwrite the input {input.text()}" }
+    if steady.get(identity(found)) is some(input) { fail overwrites(input) }
+    for input in changed {
+      if is_one_file(path, path_of(input)) { fail overwrites(input) }
     }
+
+    prove every input in changed { is_one_file(path, path_of(input)) returned false }
+    prove every other in plan { is_told_apart(other.input, path, found) }
+  }
+}
+
+// The place was looked up, and has nothing, or a plain file that was told apart from every input.
+spec fn is_free(place: Path, plan: [Planned]) -> Bool {
+  any io.stat_no_follow(path) returned output {
+    identical(path, place)
+      and if output is some(there) {
+        there.kind is :file and every planned in plan { is_told_apart(planned.input, place, there) }
+      }
+  }
+}
+
+spec fn is_told_apart(input: cli.FileOrDash, output: Path, there: io.Stat) -> Bool {
+  is_one_file(output, path_of(input)) returned false or any io.stat(path) returned found {
+    identical(path, path_of(input)) and found is some(own) and not there.is_same_file(own)
   }
 }
 
@@ -392,16 +430,26 @@ fn save_all(folder: Path, plan: [Planned], edit saved: Size) {
   }
 
   // A disk that ignores case takes A.nw and a.nw for one name, which shows once the first is there.
-  var owners = Map<Identity, cli.FileOrDash>()
+  // These maps only say which earlier outputs to ask it about. Identities cover any rule that a
+  // disk has for names, and spellings cover the usual rules when another run has replaced the file.
+  var by_identity = Map<Identity, Size>(), by_spelling = Map<Text, List<Size>>()
   for at, planned in plan {
     path = path_in(folder, planned.name)
-    if io.stat(path) is some(found) and owners.get(identity(found)) is some(owner) {
-      fail clash(owner, planned)
+    edit alike = by_spelling.get_or_insert(unicode.name_key(planned.name), [])
+    if io.stat(path) is some(found) {
+      var suspects = copy alike
+      if by_identity.get(identity(found)) is some(owner) { suspects.push(owner) }
+      for earlier in suspects {
+        if is_one_file(path_in(folder, plan[earlier].name), path) {
+          fail clash(plan[earlier].input, planned)
+        }
+      }
     }
 
     io.save(path, planned.converted.text)
     saved = at + 1
-    if io.stat(path) is some(made) { owners[identity(made)] = planned.input }
+    alike.push(at)
+    if io.stat(path) is some(made) { by_identity[identity(made)] = at }
   }
 }
 
