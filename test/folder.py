@@ -9,9 +9,9 @@ PLAIN = b"basis={s,H,0.5}"
 UNSTATED = b"basis={d,C,0.8}"
 
 
-def convert(*arguments, code=0, stdout=subprocess.PIPE, stderr=subprocess.PIPE):
+def convert(*arguments, code=0, stdout=subprocess.PIPE, stderr=subprocess.PIPE, cwd=None):
     command = [os.environ["PROGRAM"], "convert", "--to", "nwchem", *arguments]
-    done = subprocess.run(command, stdout=stdout, stderr=stderr, timeout=120)
+    done = subprocess.run(command, stdout=stdout, stderr=stderr, cwd=cwd, timeout=120)
     assert done.returncode == code, (arguments[:9], done.returncode, done.stderr)
     return done
 
@@ -66,6 +66,18 @@ def check_links():
         b"linked/plain.nw\nlinked/unstated.nw\n"
     )
     check_written("real")
+
+
+def check_linked_inputs():
+    os.mkdir("library")
+    os.mkdir("job")
+    write("library/6-31g.gbs", PLAIN)
+    os.symlink("../library", "job/lib")
+    os.symlink("../unstated", "job/mine.gbs")
+    done = convert("lib/6-31g.gbs", "mine.gbs", "--out", ".", cwd="job")
+    assert done.stdout == b"./6-31g.nw\n./mine.nw\n", done
+    assert read("job/6-31g.nw") == convert("plain").stdout
+    assert read("job/mine.nw") == convert("unstated").stdout
 
 
 def check_written(folder):
@@ -143,6 +155,7 @@ def check_collection():
 write("plain", PLAIN)
 write("unstated", UNSTATED)
 check_links()
+check_linked_inputs()
 check_odd_names()
 check_lost_output()
 check_overlap()
