@@ -1,9 +1,7 @@
 # Notes
 
 ## Open questions about the spec
-- Should an input be readable through a symbolic link that leads out of the `--out` folder, as with
-  `convert sets/a.gbs --out .` when `sets` is a link to another disk? Today the access limits deny
-  it, and nothing is written. Allowing it takes `may read anything` in package.stet.
+None.
 
 ## Rules that must always hold
 1. Every exponent and nonzero weight keeps its exact decimal value.
@@ -17,6 +15,7 @@
    they are laid out.
 6. A run that fails leaves no half-written output file, and `--out` never overwrites an input,
    even one that's given as `- < FILE`. With a folder, no output overwrites any of the run's inputs.
+   That holds whatever links lead to an input.
 7. An output in a dialect that can say spherical or cartesian never loses that word.
 8. A run whose output or notes were lost never exits with 0 or 1.
 9. An output calls an element's d and higher functions spherical or cartesian only if that element's
