@@ -1457,3 +1457,21 @@ test "whenever another run replaces an input, an output is refused just if it is
     expect run_overlapped("convert new/pair.nw {options}", others) == expected
   })
 }
+
+test "a Molpro file may begin with spherical or cartesian and a semicolon" with scenarios {
+  with_tool(() => {
+    write_file("job.mpro", "! 6-31G*\ncartesian;\nbasis=\{\ns,C,0.16;\nd,C,0.8;\n}\n")
+    expect run_command("convert job.mpro --to nwchem") == CommandResult {
+      stdout: "BASIS \"ao basis\" CARTESIAN PRINT\nC    S\n     0.16     1.0\n"
+        + "C    D\n     0.8     1.0\nEND\n",
+    }
+
+    expect run_command("convert - --to molpro", input: "SPHERICAL; basis=\{d,O,1.185}\n")
+      == CommandResult { stdout: "spherical\nbasis=\{\nd, O, 1.185\nc, 1.1, 1.0\n}\n" }
+
+    write_file("odd.gbs", "cartesian;\nC 0\nD 1 1.00\n 0.8 1.0\n****\n")
+    expect run_command("convert odd.gbs --to nwchem") == refused(
+      "odd.gbs:1: expected the start of a basis set in a known dialect, but found \"cartesian;\""
+    )
+  })
+}
