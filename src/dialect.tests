@@ -93,6 +93,26 @@ test "spherical or cartesian is kept or refused, wherever it's put in a file" {
   }
 }
 
+const card_endings: List<Text> = [";", "; ", " ;\n", ";;\r\n", "; ! a; b\n\n! c\n"]
+
+test "any card of a Molpro file may end with a semicolon, even the first" {
+  word = each("", "spherical\n", "Cartesian\n", " SPHERICAL\n")
+  text = word + write(cored_set(), Style { dialect: :molpro, layout: :general })
+  ending = each(card_endings)
+  for at in 0..text.size {
+    if text[at] != '\n' { continue }
+    expect read("{text[..at]}{ending}{text[at + 1..]}") == read(text)
+  }
+
+  expect read(text.replace("\n", ending)) == read(text)
+}
+
+test "before any other dialect's set, spherical or cartesian with a semicolon is refused" {
+  style = each(every_style().filter(style => style.dialect is not :molpro))
+  text = "{each(Harmonics.all).name}{each(card_endings)}{write(small_set(), style)}"
+  expect read(text) fails Refusal { .. }
+}
+
 test "a file that isn't a basis set is refused" {
   expect refusal_from(() => read("! Only a comment\n")) == "1: the file ends without a basis set"
   expect refusal_from(() => read("****\n")) == "1: the file defines no elements"
