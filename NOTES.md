@@ -51,6 +51,8 @@ None.
 - A set's name isn't read from the input. Turbomole output says `custom` unless `--name` is given.
 - In a Molpro file, an exponent that's in no `c` card's range is a function by itself, with weight
   1. Two commas with no value between them are refused, even on different lines.
+- A semicolon may follow the word spherical or cartesian only in a Molpro file, where `basis={` may
+  then be on the same line.
 - An element that two `--take` options name is refused. Each element taken from `--fallback` is
   reported on standard error.
 - Notes come after the output. If one can't be written, the run exits with 2 and its output stays.

@@ -52,7 +52,7 @@ fn detect(text: Str) -> Dialect {
   var lines = Lines(text, any_comment)
   _ = lines.harmonics()
   first = lines.next("a basis set")
-  if molpro.begins_with(first) { return :molpro }
+  if molpro.begins_with(first) or molpro.begins_with_harmonics_card(lines.all) { return :molpro }
   if nwchem.begins_with(first) { return :nwchem }
   if gamess.begins_with(first) { return :gamess }
   if turbomole.begins_with(first) { return :turbomole }

@@ -21,10 +21,20 @@ import ./writing { Section }
 const letters = "spdfghik"
 const spacing = ascii_set("= \t")
 const separators = ascii_set(",= \t")
+const card_ends = ascii_set(";\n")
 
-pub fn begins_with(line: Line) -> Bool {
-  joined = line.words.join("").lower_ascii()
-  joined.starts_with("basis=") or joined.starts_with("basis\{")
+pub fn begins_with(line: Line) -> Bool { opens_set(line.words.join("").lower_ascii()) }
+
+// Spherical or cartesian is a card, so a semicolon may end it, and the set may open on its line.
+pub fn begins_with_harmonics_card(lines: [Line]) -> Bool {
+  opening = lines.first_items(2).map(line => line.words.join(" ")).join("\n").lower_ascii()
+  (word, some(rest)) = opening.cut(';') else return false
+  Harmonics.from_name(word.trim()) is not none
+    and opens_set(rest.replace(" ", "").trim_chars(card_ends))
+}
+
+fn opens_set(packed: Str) -> Bool {
+  packed.starts_with("basis=") or packed.starts_with("basis\{")
 }
 
 pub fn read(text: Str) -> BasisSet {
