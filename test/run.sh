@@ -39,6 +39,19 @@ done
 expect_exit 0 "$PROGRAM" convert - --to gaussian -o again < pople
 diff combined again
 
+# Each kind of difference lists a name's own bytes. These are Latin-1, UTF-8 and a private-use
+# character, which is how the program holds the first one's odd byte.
+second=$(printf 'sch\366fer')
+echo 'cartesian; basis={s,C,1;d,O,1;s,O,2;ecp,O,2,0;1;2,1,1}' > "$second"
+for letter in '\344' '\303\244' '\364\217\273\244'; do
+  first=$(printf "sch${letter}fer")
+  echo 'spherical; basis={s,H,1;d,O,1}' > "$first"
+  expect_exit 1 "$PROGRAM" compare "$first" "$second"
+  printf '%s\n' different "H: only in $first" "C: only in $second" \
+    "O: spherical in $first, but cartesian in $second" "O: only in $second: s (2.0, 1.0)" \
+    "O: potential only in $second" | cmp - out
+done
+
 expect_exit 0 "$PROGRAM" --help
 expect_text out usage
 
