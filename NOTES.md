@@ -57,6 +57,8 @@ None.
   reported on standard error.
 - Notes come after the output. If one can't be written, the run exits with 2 and its output stays.
   With a folder, they come after all of the files, in the inputs' order, and before the paths.
+- On standard output, a file's name is printed as its own bytes, even if they aren't UTF-8. Notes and
+  other messages show such a byte as an escape, like `\x{e4}`.
 - An element that `--elements` lists has to be in each input, even for `compare`.
 - The word spherical or cartesian is dropped from a set that has only s and p functions, where it
   changes nothing.

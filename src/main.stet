@@ -219,7 +219,7 @@ fn write_notes(converted: Converted, prefix: Str) {
 fn convert_files(files: Inputs, selection: Selection, output: Output) {
   if output.out is some(out) and io.stat(out.path())?.kind == :folder {
     names = convert_into(out.path(), files, selection, output)
-    return print_paths(out, names)
+    return print_lines(names.map(name => naming.shown_path(out.text(), name)))
   }
 
   [file] = files
@@ -469,12 +469,10 @@ fn note_all(plan: [Planned]) {
   }
 }
 
-// A name's bytes are printed as they are, even if they aren't UTF-8.
-fn print_paths(folder: cli.File, names: [Text]) {
+// The bytes of any file's name in a line are printed as they are, even if they aren't UTF-8.
+fn print_lines(lines: [Text]) {
   io.with_stdout(add => {
-    for name in names {
-      add(system.raw_name_bytes("{naming.shown_path(folder.text(), name)}\n"))
-    }
+    for line in lines { add(system.raw_name_bytes("{line}\n")) }
   })
 }
 
@@ -538,10 +536,7 @@ fn compare_files(first: cli.FileOrDash, second: cli.FileOrDash, selection: Selec
   }
 
   Console.print("different")
-  for difference in found {
-    Console.print(difference.describe(name_of(first), name_of(second)))
-  }
-
+  print_lines(found.map(difference => difference.describe(name_of(first), name_of(second))))
   different
 }
 
