@@ -1475,3 +1475,14 @@ test "a Molpro file may begin with spherical or cartesian and a semicolon" with 
     )
   })
 }
+
+test "an empty file or standard input is refused at line 1" with scenarios {
+  with_tool(() => {
+    write_file("empty.gbs", "")
+    write_file("cart.nw", cartesian_carbon)
+    expect run_command("convert empty.gbs --to nwchem")
+      == refused("empty.gbs:1: the file ends without a basis set")
+    expect run_command("compare - cart.nw", input: "")
+      == refused("standard input:1: the file ends without a basis set")
+  })
+}
