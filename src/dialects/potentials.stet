@@ -5,7 +5,7 @@ import ../elements { Element }
 import ../number { Number }
 import ../potential { Part, Potential, Term, highest_lmax }
 import ./meaning { PartRead, Share }
-import ./reading { Line, Lines, Refusal }
+import ./reading { Line, LineNumber, Lines, Refusal }
 
 // A term's line has its power and then its exponent, and the coefficient at one end.
 pub type TermOrder = coefficient_last | coefficient_first
@@ -84,7 +84,7 @@ pub fn read_lmax(line: Line, word: Str) -> Size {
 }
 
 // A part in a dialect that labels them. `orbital` is none for the local part.
-pub data Labeled { line_number: Int, orbital: Orbital?, terms: Part }
+pub data Labeled { line_number: LineNumber, orbital: Orbital?, terms: Part }
 
 // Puts the parts in order. There has to be one local part, one for each orbital type below lmax,
 // and no others.
@@ -129,7 +129,7 @@ fn only_part(header: Line, labeled: [Labeled], orbital: Orbital?) -> Part {
 }
 
 // A file's potentials, each with the line where it begins.
-pub type Found = Map<Element, (Int, Potential)>
+pub type Found = Map<Element, (LineNumber, Potential)>
 
 pub fn add(edit found: Found, header: Line, element: Element, potential: Potential) {
   claim if succeeds {

@@ -5,11 +5,14 @@ import ../elements { Element }
 import ../number { Number }
 import ./meaning
 
+// Lines are counted as an editor counts them.
+pub type LineNumber = Int where it >= 1
+
 // Why a file was refused, and the line to look at.
-pub data Refusal { line_number: Int, message: Text }
+pub data Refusal { line_number: LineNumber, message: Text }
 
 // A line that has at least one word, without its comment.
-pub data Line { number: Int, words: List<Str> } where words.size > 0
+pub data Line { number: LineNumber, words: List<Str> } where words.size > 0
 
 pub fn Line.refusal(self, message: Str) -> Refusal { Refusal { line_number: @number, message } }
 
@@ -44,7 +47,11 @@ pub fn unended_line(text: Str) -> Str {
 }
 
 // The lines of a file, and how many of them have been read.
-pub type Lines { pub readonly all: List<Line>, pub readonly position: Size = 0, last_number: Int }
+pub type Lines {
+  pub readonly all: List<Line>,
+  pub readonly position: Size = 0,
+  last_number: LineNumber,
+}
   claim @position <= @all.size
 
 pub fn Lines.new(text: Str, comment: AsciiSet) -> Lines {
@@ -58,7 +65,9 @@ pub fn Lines.new(text: Str, comment: AsciiSet) -> Lines {
   Lines.of(all, raw_lines.size)
 }
 
-pub fn Lines.of(take all: List<Line>, last_number: Int) -> Lines { Lines { all, last_number } }
+pub fn Lines.of(take all: List<Line>, last_number: LineNumber) -> Lines {
+  Lines { all, last_number }
+}
 
 pub fn Lines.peek(self) -> Line? { @all.get(@position) }
 
