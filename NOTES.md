@@ -41,6 +41,7 @@ None.
 - Blocks are written in order of orbital type, with the largest exponent first. Elements keep their
   order.
 - A line may end with LF, CR LF or CR, even in one file.
+- A file that ends too soon is refused at its last line, and an empty one at line 1.
 - Comments aren't copied to the output.
 - NWChem's BASIS line is refused if it says both spherical and cartesian, has REL or an unknown
   option, or has a quote that isn't closed. A first word that isn't an option is the set's name.

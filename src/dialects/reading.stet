@@ -65,8 +65,9 @@ pub fn Lines.new(text: Str, comment: AsciiSet) -> Lines {
   Lines.of(all, raw_lines.size)
 }
 
-pub fn Lines.of(take all: List<Line>, last_number: LineNumber) -> Lines {
-  Lines { all, last_number }
+// An editor shows even an empty file as having a first line.
+pub fn Lines.of(take all: List<Line>, line_count: Size) -> Lines {
+  Lines { all, last_number: max(line_count, 1) }
 }
 
 pub fn Lines.peek(self) -> Line? { @all.get(@position) }
