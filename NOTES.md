@@ -52,14 +52,14 @@ None.
 - A set's name isn't read from the input. Turbomole output says `custom` unless `--name` is given.
 - In a Molpro file, an exponent that's in no `c` card's range is a function by itself, with weight
   1. Two commas with no value between them are refused, even on different lines.
-- A semicolon may follow the word spherical or cartesian only in a Molpro file, where `basis={` may
+- Only a Molpro file may begin with `spherical;` or `cartesian;`, in any letter case. `basis={` may
   then be on the same line.
 - An element that two `--take` options name is refused. Each element taken from `--fallback` is
   reported on standard error.
 - Notes come after the output. If one can't be written, the run exits with 2 and its output stays.
   With a folder, they come after all of the files, in the inputs' order, and before the paths.
-- On standard output, a file's name is printed as its own bytes, even if they aren't UTF-8. Notes and
-  other messages show such a byte as an escape, like `\x{e4}`.
+- On standard output, a file's name is printed as its own bytes, even if they aren't UTF-8. Notes
+  and other messages show such a byte as an escape, like `\x{e4}`.
 - An element that `--elements` lists has to be in each input, even for `compare`.
 - The word spherical or cartesian is dropped from a set that has only s and p functions, where it
   changes nothing.

@@ -12,8 +12,8 @@ SET = b"basis={s,H,0.5}"
 CONVERTED = b'BASIS "ao basis" PRINT\nH    S\n     0.5     1.0\nEND\n'
 
 
-# Each of these makes a new route to `target` in `folder`, and returns it. Any name that it makes for
-# the file is x.gbs.
+# Each of these makes a new route to `target` in `folder`, and returns it. Any name that it makes
+# for the file is x.gbs.
 def file_link(folder, target):
     os.symlink(os.path.abspath(target), f"{folder}/x.gbs")
     return f"{folder}/x.gbs"
