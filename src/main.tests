@@ -1486,3 +1486,154 @@ test "an empty file or standard input is refused at line 1" with scenarios {
       == refused("standard input:1: the file ends without a basis set")
   })
 }
+
+test "a shared Gaussian section may have an SPD block, a scale factor, and J for l = 7"
+    with scenarios {
+  with_tool(() => {
+    write_file(
+      "shared.gbs",
+      "****\n-N -O 0\nSPD 1 1.24\n 0.5D0 0.1 0.2 0.3\nJ 1 1.00\n 0.8 1\n****\n",
+    )
+    expect run_command("convert shared.gbs -e O --to turbomole") == CommandResult {
+      stdout: """
+        $basis
+        *
+        o custom
+        *
+           1  s
+             0.7688     0.1
+           1  p
+             0.7688     0.2
+           1  d
+             0.7688     0.3
+           1  k
+             0.8     1.0
+        *
+        $end
+
+        """,
+      stderr: unstated_note("O"),
+    }
+  })
+}
+
+test "a Molpro file may have comments around its first card, and a card that goes on"
+    with scenarios {
+  input = """
+    ! cc-pVDZ, in part
+    Cartesian ;
+
+    ! d functions come later
+    basis = \{
+    s, H, 13.01, 1.962,
+     0.122
+    c, 1.2, 0.019685, 0.137977
+    }
+
+    """
+  with_tool(() => {
+    expect run_command("convert - --to nwchem", input: input) == CommandResult {
+      stdout: """
+        BASIS "ao basis" PRINT
+        H    S
+            13.01      0.019685     0.0
+             1.962     0.137977     0.0
+             0.122     0.0          1.0
+        END
+
+        """,
+    }
+  })
+}
+
+test "a Molpro potential with more parts than its lmax is refused" with scenarios {
+  with_tool(() => {
+    write_file(
+      "extra.mpro",
+      "basis=\{\ns,Na,0.0221\nECP,Na,10,0;\n1;\n2,1.0,0.0;\n1;\n2,1.378,10.839;\n}\n",
+    )
+    expect run_command("convert extra.mpro --to gaussian")
+      == refused("extra.mpro:6: lmax is 0, so this part is extra")
+  })
+}
+
+test "inputs from different folders and dialects can't have one output either" with scenarios {
+  with_folder(() => {
+    write_file("a/x.gbs", "H 0\nS 1 1.00\n 0.161 1.0\n****\n")
+    write_file("b/x.nw", "BASIS\nH S\n 0.122 1.0\nEND\n")
+    expect_refused_with_no_change(
+      "convert a/x.gbs b/x.nw --to molpro --out new",
+      "a/x.gbs and b/x.nw would both be written to x.mpro",
+    )
+  })
+}
+
+test "when one output would overwrite an input, no earlier one is made" with scenarios {
+  with_tool(() => {
+    write_file("other.gbs", "H 0\nS 1 1.00\n 0.161 1.0\n****\n")
+    write_file("sets/kept.nw", "BASIS\nH S\n 0.122 1.0\nEND\n")
+    expect_refused_with_no_change(
+      "convert other.gbs sets/kept.nw --to nwchem --out sets",
+      "the output would overwrite the input sets/kept.nw",
+    )
+    expect run_command("compare other.gbs sets/other.nw")
+      == refused("sets/other.nw: no such file or folder")
+  })
+}
+
+test "one mix may get every kind of note, in a fixed order" with scenarios {
+  with_tool(() => {
+    write_file("own.nw", "BASIS SPHERICAL\nN S\n 0.2 1.0\nN P\n 0.20 0.5\nN D\n 0.817 1.0\nEND\n")
+    write_file("spare.mpro", "basis=\{d,C,0.8,0.8;ecp,C,2,0;1;2,1.5,-4}\n")
+    expect run_command("mix -t C-N=own.nw --fallback spare.mpro --to gamess") == CommandResult {
+      stdout: """
+        $DATA
+
+        CARBON
+        D   1
+        1      0.8     1.0
+        D   1
+        1      0.8     1.0
+
+        NITROGEN
+        L   1
+        1      0.2     1.0     0.5
+        D   1
+        1      0.817     1.0
+
+        $END
+
+        $ECP
+        C-ECP GEN 2 0
+        1 ----- s potential -----
+            -4.0     2     1.5
+        $END
+
+        """,
+      stderr: reminder("gamess", "spherical", "N")
+        + unstated_note("C")
+        + repeats_note("C", "d")
+        + potentials_note("C", "gamess")
+        + "basis: note: own.nw has no C, so it was taken from the fallback\n",
+    }
+  })
+}
+
+test "compare lists the differences in the order of the periodic table" with scenarios {
+  with_tool(() => {
+    write_file(
+      "sph.nw",
+      "BASIS SPHERICAL\nO D\n 1.185 1.0\nH S\n 0.122 1.0\nHe S\n 0.2976 1.0\nEND\n",
+    )
+    expect run_command("compare sph.nw -", input: "cartesian\nbasis=\{s,H,0.1220;d,O,1.185}\n")
+      == CommandResult {
+        exit_code: 1,
+        stdout: """
+          different
+          He: only in sph.nw
+          O: spherical in sph.nw, but cartesian in standard input
+
+          """,
+      }
+  })
+}
