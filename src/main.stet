@@ -14,6 +14,8 @@ import ./mix { MixError, Request }
 import ./naming
 import ./notes { Note }
 
+part command/folder, command/overwriting, command/same_file
+
 // There's one way to write a single output, and one to write into a folder. Each comes after the
 // read-back check, and the check that it isn't an input.
 claim never uses files except [files.read, io.save_or_print, io.save]
@@ -111,45 +113,6 @@ fn Output.style(self) -> Style {
   Style { dialect: @to, layout, name: @name }
 }
 
-fn Output.refuse_overwriting(self, inputs: [cli.FileOrDash]) {
-  claim if succeeds and @out is some(out) {
-    every input in inputs {
-      io.is_same_file(out.path(), path_of(input)) returned false
-        or input.file() is none and Terminal.is_terminal(:input) returned true
-    }
-  }
-
-  out = @out else return
-  for input in inputs {
-    // Someone may type a set at the terminal that shows the output.
-    if input.file() is none and Terminal.is_terminal(:input) { continue }
-    if is_one_file(out.path(), path_of(input)) { fail overwrites(input) }
-  }
-}
-
-fn overwrites(input: cli.FileOrDash) -> Trouble {
-  named = if input.file() is none { "standard input" } else { "the input {input.text()}" }
-  Trouble { message: "the output would overwrite {named}" }
-}
-
-// Another run may replace a file between two lookups, and the disk may then give its identity to
-// some other file. So the answer counts only if `first` stayed as it was.
-fn is_one_file(first: Path, second: Path) -> Bool {
-  claim if succeeds { io.is_same_file(first, second) returned result }
-
-  loop {
-    before = io.stat(first)
-    is_same = io.is_same_file(first, second)
-    if io.stat(first) == before { return is_same }
-  }
-}
-
-spec fn is_protected(file: cli.FileOrDash) -> Bool {
-  any Output.refuse_overwriting(_, inputs) returned _ {
-    any input in inputs { identical(input, file) }
-  }
-}
-
 // A second read would find it empty, and blame the file.
 fn refuse_stdin_twice(inputs: [cli.FileOrDash]) {
   if inputs.count(input => input.file() is none) > 1 {
@@ -233,240 +196,6 @@ fn convert_file(file: cli.FileOrDash, selection: Selection, output: Output) {
 
   output.refuse_overwriting([file])
   output.write(selection.read(file))
-}
-
-// One input's output, and its name in the folder.
-data Planned { input: cli.FileOrDash, name: Text, converted: Converted }
-
-fn path_in(folder: Path, name: Str) -> Path { "{folder}/{name}" }
-
-spec fn is_planned(target: Path, bytes: [u8], folder: Path, plan: [Planned]) -> Bool {
-  any planned in plan {
-    identical(target, path_in(folder, planned.name)) and bytes == planned.converted.text.bytes
-  }
-}
-
-// The set that was read from its input was converted, with just this result.
-spec fn is_from_its_input(planned: Planned) -> Bool {
-  any Selection.read(_, input) returned set {
-    identical(input, planned.input)
-      and any Output.convert(_, given) returned converted {
-        identical(given, set) and converted == planned.converted
-      }
-  }
-}
-
-// Returns the outputs' names. Their notes have been written by then, since a reader that stops
-// after a few paths ends the program.
-fn convert_into(folder: Path, files: Inputs, selection: Selection, output: Output) -> List<Text> {
-  // Nothing is saved until every input has been converted, and the whole plan has been checked.
-  claim before io.save(target, bytes, _) {
-    any plan_outputs(inputs, _, _) returned plan {
-      identical(inputs, files)
-        and is_planned(target, bytes, folder, plan)
-        and (any refuse_shared_names(checked) returned _ { identical(checked, plan[..]) })
-        and any refuse_replacing(place, checked) returned _ {
-          identical(place, folder) and identical(checked, plan[..])
-        }
-    }
-  }
-
-  // Then every output is saved, and gets its notes.
-  claim if succeeds {
-    any plan_outputs(inputs, _, _) returned plan {
-      identical(inputs, files)
-        and (any save_all(place, outputs, _) returned _ {
-          identical(place, folder) and identical(outputs, plan[..])
-        })
-        and any note_all(noted) returned _ { identical(noted, plan[..]) }
-    }
-  }
-
-  if files.any(file => file.file() is none) {
-    fail Trouble { message: "standard input has no name, so it can't be converted into a folder" }
-  }
-
-  // Every output is ready before the folder changes, since any input may be refused.
-  plan = plan_outputs(files, selection, output)
-  refuse_shared_names(plan)
-  refuse_replacing(folder, plan)
-  var saved: Size = 0
-  save_all(folder, plan, edit saved) catch e {
-    // The outputs that were saved stay, so they need their notes.
-    note_all(plan[..saved])
-    fail e
-  }
-
-  note_all(plan)
-  plan.map(planned => planned.name)
-}
-
-fn plan_outputs(files: Inputs, selection: Selection, output: Output) -> List<Planned> {
-  // There's an output for each input, in order, and it's made from that input alone.
-  claim if succeeds {
-    result.size == files.size and every at, planned in result {
-      identical(planned.input, files[at]) and is_from_its_input(planned)
-    }
-  }
-
-  claim if succeeds {
-    every Output.convert(_, _) returned converted {
-      any planned in result { planned.converted == converted }
-    }
-  }
-
-  var plan = List<Planned>()
-  for done, input in files {
-    invariant plan.size == done
-
-    converted = output.convert(selection.read(input))
-    plan.push(Planned { input, name: naming.output_name(input.text(), output.to), converted })
-  }
-
-  plan
-}
-
-fn refuse_shared_names(plan: [Planned]) {
-  claim fails == any at, planned in plan {
-    any earlier in plan[..at] { earlier.name == planned.name }
-  }
-
-  var owners = Map<Text, cli.FileOrDash>()
-  for at, planned in plan {
-    invariant every name: Text {
-      owners.has(name) == any earlier in plan[..at] { earlier.name == name }
-    }
-
-    if owners.get(planned.name) is some(owner) { fail clash(owner, planned) }
-    owners[planned.name] = planned.input
-  }
-}
-
-fn clash(owner: cli.FileOrDash, planned: Planned) -> Trouble {
-  Trouble {
-    message: "{owner.text()} and {planned.input.text()} would both be written to {planned.name}",
-  }
-}
-
-// What makes two names the same file, until it's replaced. Unlike `is_one_file`, it needn't be
-// asked of every pair.
-type Identity = (Int, Int)
-
-fn identity(found: io.Stat) -> Identity { (found.device, found.inode) }
-
-// An output may replace only a plain file that isn't an input. A link could lead to an input, or to
-// another output.
-fn refuse_replacing(folder: Path, plan: [Planned]) {
-  claim if succeeds {
-    every planned in plan { is_free(path_in(folder, planned.name), plan) }
-  }
-
-  before = plan.map(planned => io.stat(path_of(planned.input)))
-  outputs = plan.map(planned => io.stat_no_follow(path_in(folder, planned.name)))
-
-  // An input's identity is no use if another run replaced it while the outputs were looked up.
-  var steady = Map<Identity, cli.FileOrDash>(), changed = List<cli.FileOrDash>()
-  for at, planned in plan {
-    invariant every done in plan[..at] {
-      (any input in changed { identical(input, done.input) }) or any io.stat(path) returned found {
-        identical(path, path_of(done.input)) and found is some(own) and steady.has(identity(own))
-      }
-    }
-
-    if io.stat(path_of(planned.input)) is some(found) and before[at] == found {
-      steady[identity(found)] = planned.input
-    } else {
-      changed.push(planned.input)
-    }
-  }
-
-  for at, planned in plan {
-    invariant every done in plan[..at] { is_free(path_in(folder, done.name), plan) }
-
-    path = path_in(folder, planned.name)
-    prove any io.stat_no_follow(asked) returned output {
-      identical(asked, path) and output == outputs[at]
-    }
-
-    found = outputs[at] else continue
-    if found.kind is not :file {
-      fail Trouble { message: "{path.display()} isn't a plain file, so no output can replace it" }
-    }
-
-    if steady.get(identity(found)) is some(input) { fail overwrites(input) }
-    for input in changed {
-      if is_one_file(path, path_of(input)) { fail overwrites(input) }
-    }
-
-    prove every input in changed { is_one_file(path, path_of(input)) returned false }
-    prove every other in plan { is_told_apart(other.input, path, found) }
-  }
-}
-
-// The place was looked up, and has nothing, or a plain file that was told apart from every input.
-spec fn is_free(place: Path, plan: [Planned]) -> Bool {
-  any io.stat_no_follow(path) returned output {
-    identical(path, place)
-      and if output is some(there) {
-        there.kind is :file and every planned in plan { is_told_apart(planned.input, place, there) }
-      }
-  }
-}
-
-spec fn is_told_apart(input: cli.FileOrDash, output: Path, there: io.Stat) -> Bool {
-  is_one_file(output, path_of(input)) returned false or any io.stat(path) returned found {
-    identical(path, path_of(input)) and found is some(own) and not there.is_same_file(own)
-  }
-}
-
-// Counts the outputs in `saved` as it goes.
-fn save_all(folder: Path, plan: [Planned], edit saved: Size) {
-  claim if succeeds {
-    every planned in plan {
-      any io.save(target, bytes, _) returned _ {
-        identical(target, path_in(folder, planned.name)) and bytes == planned.converted.text.bytes
-      }
-    }
-  }
-
-  // A disk that ignores case takes A.nw and a.nw for one name, which shows once the first is there.
-  // These maps only say which earlier outputs to ask it about. Identities cover any rule that a
-  // disk has for names, and spellings cover the usual rules when another run has replaced the file.
-  var by_identity = Map<Identity, Size>(), by_spelling = Map<Text, List<Size>>()
-  for at, planned in plan {
-    path = path_in(folder, planned.name)
-    edit alike = by_spelling.get_or_insert(unicode.name_key(planned.name), [])
-    if io.stat(path) is some(found) {
-      var suspects = copy alike
-      if by_identity.get(identity(found)) is some(owner) { suspects.push(owner) }
-      for earlier in suspects {
-        if is_one_file(path_in(folder, plan[earlier].name), path) {
-          fail clash(plan[earlier].input, planned)
-        }
-      }
-    }
-
-    io.save(path, planned.converted.text)
-    saved = at + 1
-    alike.push(at)
-    if io.stat(path) is some(made) { by_identity[identity(made)] = at }
-  }
-}
-
-fn note_all(plan: [Planned]) {
-  claim if succeeds {
-    every planned in plan {
-      any write_notes(noted, _) returned _ { noted == planned.converted }
-    }
-  }
-
-  claim if succeeds {
-    every Stderr.write(_) returned outcome { outcome is :done }
-  }
-
-  for planned in plan {
-    write_notes(planned.converted, prefix: "{planned.input.text()}: ")
-  }
 }
 
 // The bytes of any file's name in a line are printed as they are, even if they aren't UTF-8.
