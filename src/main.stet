@@ -28,14 +28,14 @@ claim never uses files except [files.read, io.save_or_print, io.save]
 
 claim before io.save_or_print(target, _) {
   dialect.write returned _
-    and any Output.refuse_overwriting(checked, _) returned _ {
+    and any Output.refuse_overwriting_inputs(checked, _) returned _ {
       identical(checked.out?.path(), target)
     }
 }
 
 claim before io.save(target, bytes, _) {
   dialect.write returned _
-    and any refuse_replacing(folder, plan) returned _ { is_planned(target, bytes, folder, plan) }
+    and any refuse_taken_places(folder, plan) returned _ { is_planned(target, bytes, folder, plan) }
 }
 
 // Converts, mixes and compares basis sets. An input's dialect is recognized from its contents.

@@ -16,6 +16,6 @@ fn convert_files(files: Inputs, selection: Selection, output: Output) {
 fn convert_file(file: cli.FileOrDash, selection: Selection, output: Output) {
   claim before read_set(input) { is_protected(input) }
 
-  output.refuse_overwriting([file])
+  output.refuse_overwriting_inputs([file])
   output.write(selection.read(file))
 }

@@ -31,7 +31,7 @@ fn convert_into(folder: Path, files: Inputs, selection: Selection, output: Outpu
       identical(inputs, files)
         and is_planned(target, bytes, folder, plan)
         and (any refuse_shared_names(checked) returned _ { identical(checked, plan[..]) })
-        and any refuse_replacing(place, checked) returned _ {
+        and any refuse_taken_places(place, checked) returned _ {
           identical(place, folder) and identical(checked, plan[..])
         }
     }
@@ -55,7 +55,7 @@ fn convert_into(folder: Path, files: Inputs, selection: Selection, output: Outpu
   // Every output is ready before the folder changes, since any input may be refused.
   plan = plan_outputs(files, selection, output)
   refuse_shared_names(plan)
-  refuse_replacing(folder, plan)
+  refuse_taken_places(folder, plan)
   var saved: Size = 0
   save_all(folder, plan, edit saved) catch e {
     // The outputs that were saved stay, so they need their notes.
@@ -124,27 +124,16 @@ fn save_all(folder: Path, plan: [Planned], edit saved: Size) {
     }
   }
 
-  // A disk that ignores case takes A.nw and a.nw for one name, which shows once the first is there.
-  // These maps only say which earlier outputs to ask it about. Identities cover any rule that a
-  // disk has for names, and spellings cover the usual rules when another run has replaced the file.
-  var by_identity = Map<Identity, Size>(), by_spelling = Map<Text, List<Size>>()
+  var earlier = SavedFiles {}
   for at, planned in plan {
     path = path_in(folder, planned.name)
-    edit alike = by_spelling.get_or_insert(unicode.name_key(planned.name), [])
-    if io.stat(path) is some(found) {
-      var suspects = copy alike
-      if by_identity.get(identity(found)) is some(owner) { suspects.push(owner) }
-      for earlier in suspects {
-        if is_one_file(path_in(folder, plan[earlier].name), path) {
-          fail clash(plan[earlier].input, planned)
-        }
-      }
-    }
 
+    // A disk that ignores case takes A.nw and a.nw for one name, which shows once the first is
+    // there.
+    if earlier.find(path, planned.name) is some(owner) { fail clash(plan[owner].input, planned) }
     io.save(path, planned.converted.text)
     saved = at + 1
-    alike.push(at)
-    if io.stat(path) is some(made) { by_identity[identity(made)] = at }
+    earlier.add(path, planned.name)
   }
 }
 

@@ -11,7 +11,7 @@ fn mix_files(options: Mix, output: Output) {
   var inputs = copy files
   if options.fallback is some(spare) { inputs.push(spare) }
   refuse_stdin_twice(inputs)
-  output.refuse_overwriting(inputs)
+  output.refuse_overwriting_inputs(inputs)
   sources = files.map(file => read_set(file))
   fallback = options.fallback.map(file => read_set(file))
   var requests = List<Request>()

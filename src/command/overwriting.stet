@@ -1,7 +1,7 @@
 // The guards that keep an output from overwriting an input.
 part of main
 
-fn Output.refuse_overwriting(self, inputs: [cli.FileOrDash]) {
+fn Output.refuse_overwriting_inputs(self, inputs: [cli.FileOrDash]) {
   claim if succeeds and @out is some(out) {
     every input in inputs {
       io.is_same_file(out.path(), path_of(input)) returned false
@@ -18,57 +18,57 @@ fn Output.refuse_overwriting(self, inputs: [cli.FileOrDash]) {
 }
 
 spec fn is_protected(file: cli.FileOrDash) -> Bool {
-  any Output.refuse_overwriting(_, inputs) returned _ {
+  any Output.refuse_overwriting_inputs(_, inputs) returned _ {
     any input in inputs { identical(input, file) }
   }
 }
 
-// An output may replace only a plain file that isn't an input. A link could lead to an input, or to
-// another output.
-fn refuse_replacing(folder: Path, plan: [Planned]) {
+// In a folder, an output's place has to be empty, or have a plain file that isn't an input. A link
+// could lead to an input, or to another output.
+fn refuse_taken_places(folder: Path, plan: [Planned]) {
   claim if succeeds {
     every planned in plan { is_free(path_in(folder, planned.name), plan) }
   }
 
-  before = plan.map(planned => io.stat(path_of(planned.input)))
-  outputs = plan.map(planned => io.stat_no_follow(path_in(folder, planned.name)))
-
-  // An input's identity is no use if another run replaced it while the outputs were looked up.
-  var steady = Map<Identity, cli.FileOrDash>(), changed = List<cli.FileOrDash>()
-  for at, planned in plan {
-    invariant every done in plan[..at] {
-      (any input in changed { identical(input, done.input) }) or any io.stat(path) returned found {
-        identical(path, path_of(done.input)) and found is some(own) and steady.has(identity(own))
-      }
+  paths = plan.map(planned => path_of(planned.input))
+  (occupants, watched) = while_watching(
+    paths,
+    () => plan.map(planned => io.stat_no_follow(path_in(folder, planned.name))),
+  )
+  prove every at, planned in plan {
+    any io.stat_no_follow(asked) returned output {
+      identical(asked, path_in(folder, planned.name)) and output == occupants[at]
     }
+  }
 
-    if io.stat(path_of(planned.input)) is some(found) and before[at] == found {
-      steady[identity(found)] = planned.input
-    } else {
-      changed.push(planned.input)
+  inputs = WatchedFiles(paths, watched)
+  prove every at, planned in plan {
+    inputs.unsettled.has(at) or any io.stat(path) returned found {
+      identical(path, path_of(planned.input))
+        and found is some(own)
+        and inputs.steady.has(identity(own))
     }
   }
 
   for at, planned in plan {
     invariant every done in plan[..at] { is_free(path_in(folder, done.name), plan) }
 
-    path = path_in(folder, planned.name)
+    place = path_in(folder, planned.name)
     prove any io.stat_no_follow(asked) returned output {
-      identical(asked, path) and output == outputs[at]
+      identical(asked, place) and output == occupants[at]
     }
 
-    found = outputs[at] else continue
+    found = occupants[at] else continue
     if found.kind is not :file {
-      fail Trouble { message: "{path.display()} isn't a plain file, so no output can replace it" }
+      fail Trouble { message: "{place.display()} isn't a plain file, so no output can replace it" }
     }
 
-    if steady.get(identity(found)) is some(input) { fail overwrites(input) }
-    for input in changed {
-      if is_one_file(path, path_of(input)) { fail overwrites(input) }
+    if inputs.find(place, found) is some(input_at) { fail overwrites(plan[input_at].input) }
+    prove every other_at, other in plan {
+      not inputs.unsettled.has(other_at) or is_one_file(place, path_of(other.input)) returned false
     }
 
-    prove every input in changed { is_one_file(path, path_of(input)) returned false }
-    prove every other in plan { is_told_apart(other.input, path, found) }
+    prove every other in plan { is_told_apart(other.input, place, found) }
   }
 }
 
