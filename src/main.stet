@@ -123,7 +123,7 @@ fn main() -> u8 {
   claim never uses dialect.write except [Output.convert]
   claim result == trouble
     or after Output.convert(_, _) returned converted {
-      any write_notes(noted, _) returned _ { noted == converted }
+      any write_notes(noted, _) returned _ { noted == converted.notes }
     }
 
   // Nor is a folder left unfinished without a failing exit code.

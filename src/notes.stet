@@ -3,11 +3,13 @@ import ./basis { BasisSet, Harmonics, Orbital }
 import ./dialect { Dialect }
 import ./elements { Element, symbols_of }
 
+// A reminder gives the kind of some elements' functions, where the dialect can't say it.
 pub type Note =
-  | unrecorded(Harmonics, List<Element>, Dialect)
+  | reminder(Harmonics, List<Element>, Dialect)
   | unstated(List<Element>)
   | repeats(Element, List<Orbital>)
   | potentials(List<Element>, Dialect)
+  | fallback(Element, lacking_file: Text)
 
 // Returns the notes that a set calls for when it's written in this dialect.
 pub fn due(set: BasisSet, target: Dialect) -> List<Note> {
@@ -35,9 +37,9 @@ pub fn due(set: BasisSet, target: Dialect) -> List<Note> {
     if not orbitals.is_empty() { notes.push(:repeats(element, orbitals)) }
   }
 
-  cored = basis.with_potential_in(set)
-  if not cored.is_empty() and not target.applies_potentials() {
-    notes.push(:potentials(cored, target))
+  with_potential = basis.with_potential_in(set)
+  if not with_potential.is_empty() and not target.applies_potentials() {
+    notes.push(:potentials(with_potential, target))
   }
 
   notes
@@ -50,7 +52,7 @@ fn reminders(set: BasisSet, target: Dialect) -> List<Note> {
   var notes = List<Note>()
   for kind in Harmonics.all {
     stated = basis.stated_in(set, kind)
-    if not stated.is_empty() { notes.push(:unrecorded(kind, stated, target)) }
+    if not stated.is_empty() { notes.push(:reminder(kind, stated, target)) }
   }
 
   notes
@@ -83,7 +85,7 @@ pub spec fn tells_own_kinds(notes: [Note], set: BasisSet, target: Dialect) -> Bo
 
 spec fn names_kind(notes: [Note], element: Element, kind: Harmonics) -> Bool {
   any note in notes {
-    note is :unrecorded(told, named, _) and told == kind and named.has(element)
+    note is :reminder(told, named, _) and told == kind and named.has(element)
   }
 }
 
@@ -103,7 +105,7 @@ spec fn names_potential(notes: [Note], element: Element) -> Bool {
 
 pub fn Note.message(self) -> Text {
   match self {
-    :unrecorded(kind, named, target) =>
+    :reminder(kind, named, target) =>
       "a {target.name} file can't say that its functions are {kind.name} for {symbols_of(named)}, "
         + "so say that in the job"
     :unstated(named) =>
@@ -113,7 +115,10 @@ pub fn Note.message(self) -> Text {
       letters = orbitals.map(orbital => "{orbital.name}").join(", ")
       "{element.symbol} repeats one or more functions ({letters}), and every copy was written"
     }
-    :potentials(named, target) => "the output has a potential for {symbols_of(named)}, and the job must ask for each potential, "
-      + "or {target.name} won't use it"
+    :potentials(named, target) =>
+      "the output has a potential for {symbols_of(named)}, and the job must ask for each "
+        + "potential, or {target.name} won't use it"
+    :fallback(element, lacking_file) =>
+      "{lacking_file} has no {element.symbol}, so it was taken from the fallback"
   }
 }

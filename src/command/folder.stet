@@ -4,6 +4,8 @@ part of main
 // One input's output, and its name in the folder.
 data Planned { input: cli.FileOrDash, name: Text, converted: Converted }
 
+fn Planned.note_prefix(self) -> Text { "{@input.text()}: " }
+
 fn path_in(folder: Path, name: Str) -> Path { "{folder}/{name}" }
 
 spec fn is_planned(target: Path, bytes: [u8], folder: Path, plan: [Planned]) -> Bool {
@@ -140,7 +142,9 @@ fn save_all(folder: Path, plan: [Planned], edit saved: Size) {
 fn note_all(plan: [Planned]) {
   claim if succeeds {
     every planned in plan {
-      any write_notes(noted, _) returned _ { noted == planned.converted }
+      any write_notes(noted, prefix) returned _ {
+        noted == planned.converted.notes and prefix == planned.note_prefix()
+      }
     }
   }
 
@@ -148,7 +152,5 @@ fn note_all(plan: [Planned]) {
     every Stderr.write(_) returned outcome { outcome is :done }
   }
 
-  for planned in plan {
-    write_notes(planned.converted, prefix: "{planned.input.text()}: ")
-  }
+  for planned in plan { write_notes(planned.converted.notes, planned.note_prefix()) }
 }

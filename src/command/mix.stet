@@ -24,9 +24,6 @@ fn mix_files(options: Mix, output: Output) {
   }
 
   output.write(set)
-  for request in requests {
-    if not sources[request.source].has(request.element) {
-      note("{lacks(request, files)}, so it was taken from the fallback")
-    }
-  }
+  filled = requests.filter(request => not sources[request.source].has(request.element))
+  write_notes(filled.map(request => Note.fallback(request.element, name_of(files[request.source]))))
 }

@@ -1,10 +1,10 @@
-// Writes notes to standard error. src/notes.stet says which are due, and words them.
+// Writes notes to standard error. src/notes.stet has their kinds and their wording.
 part of main
 
-fn write_notes(converted: Converted, prefix: Str) {
+fn write_notes(due: [Note], prefix: Str = "") {
   claim if succeeds {
-    every due in converted.notes {
-      any note(message) returned _ { message == prefix + due.message() }
+    every note in due {
+      any write_note(message) returned _ { message == prefix + note.message() }
     }
   }
 
@@ -12,10 +12,10 @@ fn write_notes(converted: Converted, prefix: Str) {
     every Stderr.write(_) returned outcome { outcome is :done }
   }
 
-  for due in converted.notes { note(prefix + due.message()) }
+  for note in due { write_note(prefix + note.message()) }
 }
 
-fn note(message: Str) {
+fn write_note(message: Str) {
   claim if succeeds { Stderr.write returned :done }
 
   if Stderr.write("basis: note: {system.unquoted_line(message)}\n") is :failed(reason) {

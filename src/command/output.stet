@@ -54,7 +54,7 @@ fn Output.convert(self, take given: BasisSet) -> Converted {
 fn Output.write(self, take given: BasisSet) {
   converted = @convert(given)
   io.save_or_print(@out?.path(), add => add(converted.text))
-  write_notes(converted, prefix: "")
+  write_notes(converted.notes)
 }
 
 // The bytes of any file's name in a line are printed as they are, even if they aren't UTF-8.
