@@ -97,11 +97,6 @@ spec fn has_d_or_higher(entry: Entry) -> Bool {
   any function in entry.functions { Int(function.orbital) >= 2 }
 }
 
-// A set that was mixed from several files may have both kinds.
-pub fn harmonics_in(set: BasisSet) -> List<Harmonics> {
-  Harmonics.all.filter(kind => set.any((_, entry) => entry.harmonics == kind))
-}
-
 // Returns the elements that are said to be of this kind, in the set's order.
 pub fn stated_in(set: BasisSet, kind: Harmonics) -> List<Element> {
   claim result == set.keys().filter(element => set.get(element)?.harmonics == kind)

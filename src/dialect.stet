@@ -1,5 +1,5 @@
 // Reads a file in whichever dialect it has, and writes a set in a chosen one.
-import ./basis { BasisSet }
+import ./basis { BasisSet, Harmonics }
 import ./compare
 import ./dialects/gamess
 import ./dialects/gaussian
@@ -73,11 +73,12 @@ pub fn write(set: BasisSet, style: Style) -> Text {
   // It refuses just the sets that one word would be wrong for.
   claim fails == (style.dialect is :nwchem | :molpro and has_mixed_harmonics(set))
 
-  stated = basis.harmonics_in(set)
-  if style.dialect.records_harmonics() and not stated.is_empty() {
+  // A set that was mixed from several files may have both kinds.
+  kinds = Harmonics.all.filter(kind => not basis.stated_in(set, kind).is_empty())
+  if style.dialect.records_harmonics() and not kinds.is_empty() {
     unstated = basis.unstated_in(set)
     if not unstated.is_empty() { fail MixedHarmonics.partly_unstated(unstated) }
-    if stated.size > 1 { fail MixedHarmonics.both_kinds }
+    if kinds.size > 1 { fail MixedHarmonics.both_kinds }
   }
 
   sections = set.map((element, entry) => {
@@ -87,10 +88,10 @@ pub fn write(set: BasisSet, style: Style) -> Text {
 
   text = match style.dialect {
     :gaussian => gaussian.write(sections)
-    :nwchem => nwchem.write(sections, stated.first())
+    :nwchem => nwchem.write(sections, kinds.first())
     :gamess => gamess.write(sections)
     :turbomole => turbomole.write(sections, style.name)
-    :molpro => molpro.write(sections, stated.first())
+    :molpro => molpro.write(sections, kinds.first())
   }
 
   if not defines(text, set, style.dialect) {
@@ -152,6 +153,6 @@ fn keeps_potentials(written: BasisSet, set: BasisSet) -> Bool {
 // To `compare`, a set that doesn't say spherical or cartesian is the same as either kind. But an
 // output mustn't lose that word, or make one up, since its program would use other functions.
 fn keeps_harmonics(written: BasisSet, set: BasisSet, dialect: Dialect) -> Bool {
-  if not dialect.records_harmonics() { return basis.harmonics_in(written).is_empty() }
+  if not dialect.records_harmonics() { return written.all((_, entry) => entry.harmonics is none) }
   set.all((element, entry) => written.get(element)?.harmonics == entry.harmonics)
 }
