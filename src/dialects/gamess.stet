@@ -12,8 +12,8 @@
 //     $END
 import ../basis { BasisSet, Function, Orbital }
 import ../elements { Element }
-import ../potential { Part, Potential }
-import ./meaning { Parsed, PartRead, PartsRead, PotentialRead, Share }
+import ../potential { Potential }
+import ./meaning { Parsed, PotentialRead, Share }
 import ./potentials { Found }
 import ./reading { Line, Lines }
 import ./writing { Section }
@@ -151,28 +151,7 @@ fn read_potential(edit lines: Lines, header: Line, element: Element) -> Potentia
 
   core = potentials.read_core(header, header.words[2], element)
   lmax = potentials.read_lmax(header, header.words[3])
-  local = read_part(edit lines)
-  var parts = List<Part>()
-  while parts.size < lmax {
-    invariant parts_from(lines.all, old lines.position, parts.size + 1)
-      == PartsRead { parts: [local] + parts, end: lines.position }
-
-    parts.push(read_part(edit lines))
-  }
-
-  Potential { core, local, parts }
-}
-
-// The part's title follows its count, on the same line.
-fn read_part(edit lines: Lines) -> Part {
-  claim lines.all == old lines.all
-  claim if succeeds {
-    meaning.counted_part_at(lines.all, old lines.position, :coefficient_first)
-      == PartRead { terms: result, end: lines.position }
-  }
-
-  header = lines.next("a part of the potential")
-  potentials.read_counted_part(edit lines, header, :coefficient_first)
+  potentials.read_counted_parts(edit lines, core, lmax, :beside_count, :coefficient_first)
 }
 
 // The grammar. This is what the sections from `at` to the end of the file give the element.
@@ -243,18 +222,9 @@ spec fn potential_under(header: Line, lines: [Line], at: Int, owner: Element) ->
 
   [_, kind, core, lmax] = header.words else return none
   if not kind.equals_no_case_ascii("GEN") { return none }
-  parts = try parts_from(lines, at, (try meaning.lmax_in(lmax)) + 1)
+  count = (try meaning.lmax_in(lmax)) + 1
+  parts = try meaning.parts_from(lines, at, count, :beside_count, :coefficient_first)
   parts.with_core(try meaning.core_in(core, owner))
-}
-
-spec fn parts_from(lines: [Line], at: Int, count: Int) -> PartsRead? {
-  decreases count
-  claim if result is some(parsed) { at <= parsed.end }
-
-  if count <= 0 { return PartsRead { parts: [], end: at } }
-  earlier = try parts_from(lines, at, count - 1)
-  last = try meaning.counted_part_at(lines, earlier.end, :coefficient_first)
-  PartsRead { parts: earlier.parts + [last.terms], end: last.end }
 }
 
 pub fn write(sections: [Section]) -> Text {

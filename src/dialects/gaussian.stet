@@ -14,9 +14,9 @@ import ../basis { BasisSet, Exponent, Function, Orbital }
 import ../blocks { Block, Row }
 import ../elements { Element }
 import ../number { Number }
-import ../potential { Part, Potential }
+import ../potential { Potential }
 import ../value
-import ./meaning { Parsed, PartRead, PartsRead, PotentialRead, Share }
+import ./meaning { Parsed, PotentialRead, Share }
 import ./potentials { Found }
 import ./reading { Line, Lines }
 import ./writing { Section }
@@ -253,43 +253,7 @@ fn read_potential(edit lines: Lines, named: [Element]) -> Potential {
   lmax = potentials.read_lmax(counts, counts.words[1])
   lightest = named.min_by(element => Int(element)) else panic("a header names an element")
   core = potentials.read_core(counts, counts.words[2], lightest)
-  local = read_part(edit lines)
-  var parts = List<Part>()
-  while parts.size < lmax {
-    invariant parts_from(lines.all, old lines.position + 1, parts.size + 1)
-      == PartsRead { parts: [local] + parts, end: lines.position }
-
-    parts.push(read_part(edit lines))
-  }
-
-  Potential { core, local, parts }
-}
-
-fn read_part(edit lines: Lines) -> Part {
-  claim lines.all == old lines.all
-  claim if succeeds {
-    part_at(lines.all, old lines.position) == PartRead { terms: result, end: lines.position }
-  }
-
-  previous_number = lines.all.get(lines.position - 1)?.number
-  first = lines.next("a part of the potential")
-  header = if is_count(previous_number, first, lines.peek()) {
-    first
-  } else {
-    lines.next("a count of terms")
-  }
-
-  if header.words.size > 1 { fail header.unexpected("a count of terms") }
-  potentials.read_counted_part(edit lines, header, :coefficient_last)
-}
-
-// A title that's blank, or only a comment, isn't among the lines. Then a part's first line is its
-// count, which has a gap before it and a term after it.
-fn is_count(previous_number: Int?, first: Line, next: Line?) -> Bool {
-  previous_number is some(before)
-    and before + 1 < first.number
-    and next is some(after)
-    and potentials.has_only_numbers(after)
+  potentials.read_counted_parts(edit lines, core, lmax, :above_count, :coefficient_last)
 }
 
 // The grammar. This is what the file gives the element.
@@ -366,27 +330,9 @@ spec fn potential_at(lines: [Line], at: Int, named: [Element]) -> PotentialRead?
 
   [_, lmax, core] = (try lines.get(at)).words else return none
   if any owner in named { meaning.core_in(core, owner) is none } { return none }
-  parts = try parts_from(lines, at + 1, (try meaning.lmax_in(lmax)) + 1)
+  count = (try meaning.lmax_in(lmax)) + 1
+  parts = try meaning.parts_from(lines, at + 1, count, :above_count, :coefficient_last)
   parts.with_core(try meaning.core_in(core, try named.first()))
-}
-
-spec fn parts_from(lines: [Line], at: Int, count: Int) -> PartsRead? {
-  decreases count
-  claim if result is some(parsed) { at <= parsed.end }
-
-  if count <= 0 { return PartsRead { parts: [], end: at } }
-  earlier = try parts_from(lines, at, count - 1)
-  last = try part_at(lines, earlier.end)
-  PartsRead { parts: earlier.parts + [last.terms], end: last.end }
-}
-
-spec fn part_at(lines: [Line], at: Int) -> PartRead? {
-  claim if result is some(part) { at < part.end }
-
-  has_title = not is_count(lines.get(at - 1)?.number, try lines.get(at), lines.get(at + 1))
-  count_at = if has_title { at + 1 } else { at }
-  if (try lines.get(count_at)).words.size > 1 { return none }
-  meaning.counted_part_at(lines, count_at, :coefficient_last)
 }
 
 pub fn write(sections: [Section]) -> Text {

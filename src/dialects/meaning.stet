@@ -8,7 +8,7 @@ import ../elements { Element }
 import ../number { Number }
 import ../potential { Part, Potential, Term }
 import ../value
-import ./potentials { Found, Labeled, TermOrder }
+import ./potentials { Found, Labeled, TermOrder, TitlePlace }
 import ./reading { Line }
 
 // Some functions, and the position of the line after theirs.
@@ -153,8 +153,37 @@ pub spec data PartRead { terms: Part, end: Int }
 pub spec data PartsRead { parts: [Part], end: Int }
 pub spec data PotentialRead { potential: Potential, end: Int }
 
+// That many counted parts, one after another.
+pub spec fn parts_from(
+  lines: [Line],
+  at: Int,
+  count: Int,
+  title: TitlePlace,
+  order: TermOrder,
+) -> PartsRead? {
+  decreases count
+  claim if result is some(parsed) { at <= parsed.end }
+
+  if count <= 0 { return PartsRead { parts: [], end: at } }
+  earlier = try parts_from(lines, at, count - 1, title, order)
+  last = try part_at(lines, earlier.end, title, order)
+  PartsRead { parts: earlier.parts + [last.terms], end: last.end }
+}
+
+// A count has its line to itself, unless the title is beside it.
+pub spec fn part_at(lines: [Line], at: Int, title: TitlePlace, order: TermOrder) -> PartRead? {
+  claim if result is some(part) { at < part.end }
+
+  if title is :beside_count { return counted_terms_at(lines, at, order) }
+  has_title = title is :above_count
+    and not potentials.is_count(lines.get(at - 1)?.number, try lines.get(at), lines.get(at + 1))
+  count_at = if has_title { at + 1 } else { at }
+  if (try lines.get(count_at)).words.size > 1 { return none }
+  counted_terms_at(lines, count_at, order)
+}
+
 // The line at `at` begins with a count. That many terms follow it, and then no more numbers.
-pub spec fn counted_part_at(lines: [Line], at: Int, order: TermOrder) -> PartRead? {
+pub spec fn counted_terms_at(lines: [Line], at: Int, order: TermOrder) -> PartRead? {
   claim if result is some(part) { at < part.end <= lines.size }
 
   count = try whole_in((try lines.get(at)).words[0], lines.size - at - 1)

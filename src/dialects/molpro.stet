@@ -12,8 +12,8 @@ import ../basis { BasisSet, Exponent, Function, Harmonics, Orbital, Primitive }
 import ../blocks { Block }
 import ../elements { Element }
 import ../number { Number }
-import ../potential { Part, Potential }
-import ./meaning { Parsed, PartRead, PartsRead, PotentialRead, Share }
+import ../potential { Potential }
+import ./meaning { Parsed, PotentialRead, Share }
 import ./potentials { Found }
 import ./reading { Line, Lines, Refusal }
 import ./writing { Section }
@@ -305,31 +305,12 @@ fn read_potential(edit cards: Lines, header: Line, element: Element) -> Potentia
     fail potentials.spin_orbit(header)
   }
 
-  local = read_part(edit cards)
-  var parts = List<Part>()
-  while parts.size < lmax {
-    invariant parts_from(cards.all, old cards.position, parts.size + 1)
-      == PartsRead { parts: [local] + parts, end: cards.position }
-
-    parts.push(read_part(edit cards))
-  }
-
+  potential = potentials.read_counted_parts(edit cards, core, lmax, :nowhere, :coefficient_last)
   if cards.peek() is some(card) and card.is_row() {
     fail card.refusal("lmax is {lmax}, so this part is extra")
   }
 
-  Potential { core, local, parts }
-}
-
-fn read_part(edit cards: Lines) -> Part {
-  claim cards.all == old cards.all
-  claim if succeeds {
-    part_at(cards.all, old cards.position) == PartRead { terms: result, end: cards.position }
-  }
-
-  header = cards.next("a part of the potential")
-  if header.words.size > 1 { fail header.unexpected("a count of terms") }
-  potentials.read_counted_part(edit cards, header, :coefficient_last)
+  potential
 }
 
 // The grammar. This is what the file gives the element.
@@ -473,25 +454,9 @@ spec fn potential_under(header: Line, cards: [Line], at: Int, owner: Element) ->
   [_, _, core, lmax, ..] = header.words else return none
   if header.words.size > 5 { return none }
   if header.words.get(4) is some(word) and not (try Number.parse(word)).is_zero() { return none }
-  parts = try parts_from(cards, at, (try meaning.lmax_in(lmax)) + 1)
+  count = (try meaning.lmax_in(lmax)) + 1
+  parts = try meaning.parts_from(cards, at, count, :nowhere, :coefficient_last)
   parts.with_core(try meaning.core_in(core, owner))
-}
-
-spec fn parts_from(cards: [Line], at: Int, count: Int) -> PartsRead? {
-  decreases count
-  claim if result is some(parsed) { at <= parsed.end }
-
-  if count <= 0 { return PartsRead { parts: [], end: at } }
-  earlier = try parts_from(cards, at, count - 1)
-  last = try part_at(cards, earlier.end)
-  PartsRead { parts: earlier.parts + [last.terms], end: last.end }
-}
-
-spec fn part_at(cards: [Line], at: Int) -> PartRead? {
-  claim if result is some(part) { at < part.end }
-
-  if (try cards.get(at)).words.size > 1 { return none }
-  meaning.counted_part_at(cards, at, :coefficient_last)
 }
 
 pub fn write(sections: [Section], harmonics: Harmonics?) -> Text {

@@ -4,7 +4,7 @@ import ../basis { BasisSet, Orbital }
 import ../elements { Element }
 import ../number { Number }
 import ../potential { Part, Potential, Term, highest_lmax }
-import ./meaning { PartRead, Share }
+import ./meaning { PartRead, PartsRead, Share }
 import ./reading { Line, LineNumber, Lines, Refusal }
 
 // A term's line has its power and then its exponent, and the coefficient at one end.
@@ -35,12 +35,70 @@ pub fn read_part(header: Line, rows: [Line], order: TermOrder) -> Part {
   rows.map(row => read_term(row, order))
 }
 
+// Gaussian, GAMESS and Molpro give each part a count of terms, and differ in where its title is.
+pub type TitlePlace = above_count | beside_count | nowhere
+
+// Reads the local part, and then one for each orbital type below lmax.
+pub fn read_counted_parts(
+  edit lines: Lines,
+  core: Size,
+  lmax: Size,
+  title: TitlePlace,
+  order: TermOrder,
+) -> Potential {
+  require lmax <= highest_lmax
+  claim lines.all == old lines.all
+  claim if succeeds {
+    result.core == core
+      and meaning.parts_from(lines.all, old lines.position, lmax + 1, title, order)
+        == PartsRead { parts: [result.local] + result.parts, end: lines.position }
+  }
+
+  local = read_counted_part(edit lines, title, order)
+  var parts = List<Part>()
+  while parts.size < lmax {
+    invariant meaning.parts_from(lines.all, old lines.position, parts.size + 1, title, order)
+      == PartsRead { parts: [local] + parts, end: lines.position }
+
+    parts.push(read_counted_part(edit lines, title, order))
+  }
+
+  Potential { core, local, parts }
+}
+
+fn read_counted_part(edit lines: Lines, title: TitlePlace, order: TermOrder) -> Part {
+  claim lines.all == old lines.all
+  claim if succeeds {
+    meaning.part_at(lines.all, old lines.position, title, order)
+      == PartRead { terms: result, end: lines.position }
+  }
+
+  previous_number = lines.all.get(lines.position - 1)?.number
+  first = lines.next("a part of the potential")
+  is_title = title is :above_count and not is_count(previous_number, first, lines.peek())
+  header = if is_title { lines.next("a count of terms") } else { first }
+  if title is not :beside_count and header.words.size > 1 {
+    fail header.unexpected("a count of terms")
+  }
+
+  read_counted_terms(edit lines, header, order)
+}
+
+// A title that's blank, or only a comment, isn't among the lines. Then a part's first line is its
+// count, which has a gap before it and a term after it.
+pub fn is_count(previous_number: Int?, first: Line, next: Line?) -> Bool {
+  previous_number is some(before)
+    and before + 1 < first.number
+    and next is some(after)
+    and has_only_numbers(after)
+}
+
 // Reads the terms under a line that begins with their count.
-pub fn read_counted_part(edit lines: Lines, header: Line, order: TermOrder) -> Part {
+fn read_counted_terms(edit lines: Lines, header: Line, order: TermOrder) -> Part {
   proved require lines.position > 0 and identical(header, lines.all[lines.position - 1])
   claim lines.all == old lines.all
   claim if succeeds {
-    meaning.counted_part_at(lines.all, old lines.position - 1, order)
+    meaning.counted_terms_at(lines.all, old lines.position - 1, order)
       == PartRead { terms: result, end: lines.position }
   }
 
