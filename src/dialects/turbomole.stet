@@ -142,8 +142,8 @@ fn read_potential(edit lines: Lines, element: Element) -> Potential {
   var labeled = List<Labeled>()
   while not lines.skip("*") {
     invariant lines.all == old lines.all
-    invariant parts_from(lines.all, old lines.position + 1, Orbital.all[lmax])
-      == parts_from(lines.all, lines.position, Orbital.all[lmax])?.after(labeled)
+    invariant labeled_from(lines.all, old lines.position + 1, Orbital.all[lmax])
+      == labeled_from(lines.all, lines.position, Orbital.all[lmax])?.after(labeled)
 
     labeled.push(read_part(edit lines, Orbital.all[lmax]))
   }
@@ -162,8 +162,8 @@ fn counts_in(header: Line) -> (Text, Text)? {
 fn read_part(edit lines: Lines, local: Orbital) -> Labeled {
   claim lines.all == old lines.all
   claim if succeeds {
-    part_at(lines.all, old lines.position, local)
-      == PartsRead { parts: [result], end: lines.position }
+    labeled_at(lines.all, old lines.position, local)
+      == LabeledRead { parts: [result], end: lines.position }
   }
 
   header = lines.next("*")
@@ -244,33 +244,33 @@ spec fn potential_at(lines: [Line], at: Int, owner: Element) -> PotentialRead? {
 
   (core, lmax_word) = try counts_in(try lines.get(at))
   lmax = try meaning.lmax_in(lmax_word)
-  parsed = try parts_from(lines, at + 1, Orbital.all[lmax])
+  parsed = try labeled_from(lines, at + 1, Orbital.all[lmax])
   potential = try meaning.labeled_potential(try meaning.core_in(core, owner), lmax, parsed.parts)
   PotentialRead { potential, end: parsed.end }
 }
 
 // Some labeled parts, and the position of the line after theirs.
-spec data PartsRead { parts: [Labeled], end: Int }
+spec data LabeledRead { parts: [Labeled], end: Int }
 
-spec fn PartsRead.after(self, first: [Labeled]) -> PartsRead {
-  PartsRead { parts: first + @parts, end: @end }
+spec fn LabeledRead.after(self, first: [Labeled]) -> LabeledRead {
+  LabeledRead { parts: first + @parts, end: @end }
 }
 
-spec fn parts_from(lines: [Line], at: Int, local: Orbital) -> PartsRead? {
+spec fn labeled_from(lines: [Line], at: Int, local: Orbital) -> LabeledRead? {
   decreases lines.size - at
   claim if result is some(parsed) { at < parsed.end }
 
-  if (try lines.get(at)).is_only("*") { return PartsRead { parts: [], end: at + 1 } }
-  first = try part_at(lines, at, local)
-  parts_from(lines, first.end, local)?.after(first.parts)
+  if (try lines.get(at)).is_only("*") { return LabeledRead { parts: [], end: at + 1 } }
+  first = try labeled_at(lines, at, local)
+  labeled_from(lines, first.end, local)?.after(first.parts)
 }
 
-spec fn part_at(lines: [Line], at: Int, local: Orbital) -> PartsRead? {
+spec fn labeled_at(lines: [Line], at: Int, local: Orbital) -> LabeledRead? {
   header = try lines.get(at)
   rows = meaning.rows_under(lines, at)
   terms = try meaning.part_in(rows, :coefficient_first)
   orbital: Orbital? = if header.is_only(local.name) { none } else { try orbital_in(header, local) }
-  PartsRead {
+  LabeledRead {
     parts: [Labeled { line_number: header.number, orbital, terms }],
     end: at + 1 + rows.size,
   }
