@@ -47,12 +47,13 @@ pub fn read(text: Str) -> BasisSet {
 
 const any_comment = ascii_set("!#")
 
-// The first line that isn't a comment decides. Molpro's "basis =" is tried before NWChem's "basis".
+// The first line decides, apart from comments and a word for spherical or cartesian. Molpro's
+// "basis =" is tried before NWChem's "basis".
 fn detect(text: Str) -> Dialect {
   var lines = Lines(text, any_comment)
+  if molpro.begins_with(lines.all) { return :molpro }
   _ = lines.harmonics()
   first = lines.next("a basis set")
-  if molpro.begins_with(first) or molpro.begins_with_harmonics_card(lines.all) { return :molpro }
   if nwchem.begins_with(first) { return :nwchem }
   if gamess.begins_with(first) { return :gamess }
   if turbomole.begins_with(first) { return :turbomole }

@@ -113,6 +113,13 @@ test "before any other dialect's set, spherical or cartesian with a semicolon is
   expect read(text) fails Refusal { .. }
 }
 
+test "a Molpro set is recognized only if it opens within two lines" {
+  set = "basis=\{s,H,1}"
+  expect detect(each("", "cartesian\n", "cartesian\n; ;", "cartesian;;\n\n! a\n;") + set) == :molpro
+  opening = each(";", "cartesian;\n;\n", "cartesian,;", "carte sian;", "cartesian;spherical;")
+  expect refusal_from(() => read(opening + set)).contains("in a known dialect")
+}
+
 test "a file that isn't a basis set is refused" {
   expect refusal_from(() => read("! Only a comment\n")) == "1: the file ends without a basis set"
   expect refusal_from(() => read("****\n")) == "1: the file defines no elements"

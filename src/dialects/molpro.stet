@@ -21,19 +21,20 @@ import ./writing { Section }
 const letters = "spdfghik"
 const spacing = ascii_set("= \t")
 const separators = ascii_set(",= \t")
-const card_ends = ascii_set(";\n")
 
-pub fn begins_with(line: Line) -> Bool { opens_set(line.words.join("").lower_ascii()) }
-
-// Spherical or cartesian is a card, so a semicolon may end it, and the set may open on its line.
-pub fn begins_with_harmonics_card(lines: [Line]) -> Bool {
-  opening = lines.first_items(2).map(line => line.words.join(" ")).join("\n").lower_ascii()
-  (word, some(rest)) = opening.cut(';') else return false
-  Harmonics.from_name(word.trim()) is not none
-    and opens_set(rest.replace(" ", "").trim_chars(card_ends))
+// The set opens in the first card, or in the next if the first says spherical or cartesian. Each of
+// those may have a line to itself, so two lines are enough. This can't ask `cards_in`, which would
+// go through the whole file, and might refuse one in another dialect for its commas.
+pub fn begins_with(lines: [Line]) -> Bool {
+  texts = lines.first_items(2).map(line => line.words.join(" "))
+  cards = texts.flat_map(text => split_cards(text).list())
+  first = cards.first() else return false
+  if Harmonics.from_name(first.trim().lower_ascii()) is none { return opens_set(first) }
+  cards[1..].first_where(card => not card.is_blank()) is some(next) and opens_set(next)
 }
 
-fn opens_set(packed: Str) -> Bool {
+fn opens_set(card: Str) -> Bool {
+  packed = card.replace(" ", "").lower_ascii()
   packed.starts_with("basis=") or packed.starts_with("basis\{")
 }
 
@@ -97,13 +98,15 @@ fn has_unended_card(text: Str) -> Bool {
 fn with_braces_apart(text: Str) -> Text { text.replace("\{", ";\{;").replace("}", ";};") }
 
 // A card ends at a semicolon, or with its line.
+fn split_cards(line: Str) -> Parts { line.split(';') }
+
 fn cards_in(text: Str) -> Lines {
   claim if succeeds { result.position == 0 }
 
   lines = reading.split_lines(text)
   var cards = List<Line>(), is_after_comma = false
   for index, line in lines {
-    for card in line.cut('!').0.split(';') {
+    for card in split_cards(line.cut('!').0) {
       // To Molpro an empty field is a value, so skipping it would shift the ones after it. A list
       // may go on in the next card, so the first of the two commas may be in an earlier one.
       packed = card.split_in(spacing).list().join("")
