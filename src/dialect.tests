@@ -1,7 +1,8 @@
 import ./basis { Entry, Harmonics }
 import ./elements { Element }
 import ./samples {
-  SampleFunction, SamplePotential, cored_set, potential_of, refusal_from, set_of, small_set,
+  SampleFunction, SamplePotential, set_with_potentials, potential_of, refusal_from, set_of,
+  small_set,
 }
 
 fn every_style() -> List<Style> {
@@ -97,7 +98,7 @@ const card_endings: List<Text> = [";", "; ", " ;\n", ";;\r\n", "; ! a; b\n\n! c\
 
 test "any card of a Molpro file may end with a semicolon, even the first" {
   word = each("", "spherical\n", "Cartesian\n", " SPHERICAL\n")
-  text = word + write(cored_set(), Style { dialect: :molpro, layout: :general })
+  text = word + write(set_with_potentials(), Style { dialect: :molpro, layout: :general })
   ending = each(card_endings)
   for at in 0..text.size {
     if text[at] != '\n' { continue }
@@ -239,16 +240,18 @@ test "the check on the output notices a potential that's lost, moved, reordered 
   expect not defines(text.replace(right, wrong), set, :molpro)
 }
 
-// Returns `cored_set` in each dialect, and in Molpro's again with its potentials after the braces.
-fn cored_texts() -> List<Text> {
-  texts = Dialect.all.map(dialect => write(cored_set(), Style { dialect, layout: :separate }))
-  molpro_text = write(cored_set(), Style { dialect: :molpro, layout: :separate })
+// Returns `set_with_potentials` in each dialect, and in Molpro's again with its potentials after
+// the braces.
+fn texts_with_potentials() -> List<Text> {
+  texts =
+    Dialect.all.map(dialect => write(set_with_potentials(), Style { dialect, layout: :separate }))
+  molpro_text = write(set_with_potentials(), Style { dialect: :molpro, layout: :separate })
   texts + [molpro_text.replace("}\n", "").replace("ECP, H", "}\nECP, H")]
 }
 
 test "a file that's cut short is refused, unless the cut is just before a potential" {
-  text = each(cored_texts())
-  whole = cored_set()
+  text = each(texts_with_potentials())
+  whole = set_with_potentials()
   for size in 0..text.trim_end().size {
     set = read(text[..size]) catch Refusal(_) { continue }
     next = text[size..].words().first() else ""
@@ -261,7 +264,7 @@ test "a file that's cut short is refused, unless the cut is just before a potent
 }
 
 test "a line of a potential that's lost or repeated is refused" {
-  text = each(cored_texts())
+  text = each(texts_with_potentials())
   lines = text.lines()
   first =
     lines.find_where(line => line.lower_ascii().contains("ecp")) else panic("it has potentials")
@@ -275,9 +278,9 @@ test "a line of a potential that's lost or repeated is refused" {
 }
 
 test "comments, blank lines, tabs and line endings change no potential" {
-  text = each(cored_texts())
+  text = each(texts_with_potentials())
   ending = each("\r\n", "\r", "\n\n \t\n", "COMMENT 9 9\n", "\nCOMMENT9 9; 9\n")
   comment = if detect(text) is :nwchem | :turbomole { "#" } else { "!" }
   expect read(text.replace(" ", " \t").replace("\n", ending.replace("COMMENT", comment)))
-    == cored_set()
+    == set_with_potentials()
 }

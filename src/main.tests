@@ -7,24 +7,37 @@ import ./samples { SampleFunction }
 
 const pople: [u8] = embed "../examples/6-31g.gbs"
 const dunning: [u8] = embed "../examples/cc-pvdz.nw"
+
+// An s and a p function with one exponent, apart and then as Gaussian output combines them.
 const pair = "C 0\nS 1 1.00\n.5D0 1\nP 1 1.00\n0.50 -2\n****\n"
 const combined_pair = "C     0\nSP   1   1.00\n     0.5     1.0    -2.0\n****\n"
 
-// Each has an H with only an s function, and an element with a d function. Only one says its kind.
-const silent =
-  "H 0\nS 1 1.00\n 0.161 1.0\n****\nC 0\nS 1 1.00\n 0.16 1.0\nD 1 1.00\n 0.8 1.0\n****\n"
+// These three are named for what they say of their d functions. O and C have those in the first,
+// N and O in the second, and F in the third. Each also has an H, with only an s function.
+const unstated_set = "O 0\nD 1 1.00\n 0.8 1.0\n****\nH 0\nS 1 1.00\n 0.161 1.0\n****\n"
+  + "C 0\nS 1 1.00\n 0.16 1.0\nD 1 1.00\n 0.8 1.0\n****\n"
 
-const stated_oxygen =
-  "BASIS \"ao basis\" SPHERICAL\nH S\n 0.122 1.0\nO S\n 0.3 1.0\nO D\n 1.185 1.0\nEND\n"
+const spherical_set = "BASIS \"ao basis\" SPHERICAL\nH S\n 0.122 1.0\nN D\n 0.817 1.0\n"
+  + "O S\n 0.3 1.0\nO D\n 1.185 1.0\nEND\n"
 
+const cartesian_set =
+  "cartesian\n****\nF 0\nS 1 1.00\n0.39 1\nD 1 1.00\n1.64 1\n****\nH 0\nS 1 1.00\n1 1\n****\n"
+
+const lone_hydrogen = "H 0\nS 2 1.00\n 5.447178 0.156285\n 0.824547 0.904691\n****\n"
+
+const sodium_with_potential = "BASIS \"ao basis\" PRINT\nNa S\n 0.0221 1.0\nEND\n"
+  + "ECP\nNa nelec 10\nNa ul\n1 175.550259 -10.0\nEND\n"
+
+// The file `old` stands for an output from an earlier run.
 fn with_tool(scene: fn()) {
   files: List<(Str, [u8])> = [
     ("pople", pople),
     ("dunning", dunning),
     ("pair", pair.bytes),
+    ("unstated", unstated_set.bytes),
+    ("spherical", spherical_set.bytes),
+    ("cartesian", cartesian_set.bytes),
     ("miscounted", "H 0\nS 2 1.00\n1 1\n****\n".bytes),
-    ("silent", silent.bytes),
-    ("stated", stated_oxygen.bytes),
     ("old", "what was there".bytes),
   ]
   scenarios.run(main, autostart: false, files: files, scene)
@@ -178,9 +191,8 @@ test "mix fills a missing element only from a fallback, and says so" with scenar
     expect run_command(command) == refused("pople has no O")
     expect run_command("{command} --fallback pair") == refused("pople has no O, and nor has pair")
     expect read_file("new") is none
-    expect run_command("{command} --fallback dunning") == CommandResult {
-      stderr: "basis: note: pople has no O, so it was taken from the fallback\n",
-    }
+    expect run_command("{command} --fallback dunning")
+      == CommandResult { stderr: fallback_note("pople", "O") }
 
     expect run_command("compare new dunning").stdout == "different\nC: only in new\n"
   })
@@ -223,8 +235,6 @@ test "the help describes each command" with scenarios {
   })
 }
 
-const cartesian_d = "cartesian\n****\nO 0\nD 1 1.00\n1.185 1\n****\nH 0\nS 1 1.00\n1 1\n****\n"
-
 fn reminder(target: Str, kind: Str, symbols: Str) -> Text {
   "basis: note: a {target} file can't say that its functions are {kind} for {symbols}, so say that "
     + "in the job\n"
@@ -245,10 +255,9 @@ test "spherical or cartesian is kept where the dialect can say it, and noted els
 
 test "mix doesn't choose between spherical and cartesian by itself" with scenarios {
   with_tool(() => {
-    write_file("cartesian", cartesian_d.replace("O 0", "N 0"))
-    expect run_command("mix -t O=dunning -t N=cartesian --to nwchem")
+    expect run_command("mix -t O=dunning -t F=cartesian --to nwchem")
       == refused("the set is partly spherical and partly cartesian, so choose with --harmonics")
-    expect run_command("mix -t O=dunning -t N=cartesian --to molpro --harmonics cartesian").stdout
+    expect run_command("mix -t O=dunning -t F=cartesian --to molpro --harmonics cartesian").stdout
       .starts_with("cartesian\n")
     expect run_command("mix -t O=dunning -t H=cartesian --to molpro").stdout
       .starts_with("spherical\n")
@@ -257,13 +266,13 @@ test "mix doesn't choose between spherical and cartesian by itself" with scenari
 
 test "compare tells spherical from cartesian, only for d functions and above" with scenarios {
   with_tool(() => {
-    write_file("spherical", cartesian_d.replace("cartesian", "spherical"))
-    expect run_command("compare spherical -", input: cartesian_d) == CommandResult {
+    write_file("twin", cartesian_set.replace("cartesian", "spherical"))
+    expect run_command("compare twin -", input: cartesian_set) == CommandResult {
       exit_code: 1,
-      stdout: "different\nO: spherical in spherical, but cartesian in standard input\n",
+      stdout: "different\nF: spherical in twin, but cartesian in standard input\n",
     }
 
-    expect run_command("compare spherical -", input: cartesian_d.trim_prefix("cartesian")).stdout
+    expect run_command("compare twin -", input: cartesian_set.trim_prefix("cartesian")).stdout
       == "same\n"
   })
 }
@@ -282,9 +291,11 @@ fn unstated_note(symbols: Str) -> Text {
 
 test "an unstated element is converted with no word, and noted" with scenarios {
   with_tool(() => {
-    expect run_command("convert silent --to nwchem") == CommandResult {
+    expect run_command("convert unstated --to nwchem") == CommandResult {
       stdout: """
         BASIS "ao basis" PRINT
+        O    D
+             0.8     1.0
         H    S
              0.161     1.0
         C    S
@@ -294,7 +305,7 @@ test "an unstated element is converted with no word, and noted" with scenarios {
         END
 
         """,
-      stderr: unstated_note("C"),
+      stderr: unstated_note("O, C"),
     }
   })
 }
@@ -304,7 +315,7 @@ test "one note names the unstated elements in the output's order, in any dialect
   (command, symbols) = each(
     ("convert several", "Ne, He, B"),
     ("convert several -e B,H,Ne", "B, Ne"),
-    ("mix -t He=several -t H=stated -t C=silent -t Ne=several", "He, C, Ne"),
+    ("mix -t He=several -t H=spherical -t C=unstated -t Ne=several", "He, C, Ne"),
   )
   with_tool(() => {
     write_file("several", "basis=\{d,Ne,1;p,H,1;k,He,1;s,B,1;f,B,1}")
@@ -318,10 +329,10 @@ test "one note names the unstated elements in the output's order, in any dialect
 
 test "an element isn't unstated with --harmonics, or with only s and p functions" with scenarios {
   with_tool(() => {
-    expect run_command("convert silent --to molpro --harmonics spherical").stderr == ""
-    expect run_command("convert silent -e H --to molpro").stderr == ""
-    expect run_command("compare silent silent") == CommandResult { stdout: "same\n" }
-    expect run_command("mix -t H=silent -t O=stated --to molpro") == CommandResult {
+    expect run_command("convert unstated --to molpro --harmonics spherical").stderr == ""
+    expect run_command("convert unstated -e H --to molpro").stderr == ""
+    expect run_command("compare unstated unstated") == CommandResult { stdout: "same\n" }
+    expect run_command("mix -t H=unstated -t O=spherical --to molpro") == CommandResult {
       stdout: """
         spherical
         basis=\{
@@ -340,7 +351,7 @@ test "an element isn't unstated with --harmonics, or with only s and p functions
 
 test "the note on unstated elements doesn't replace any other" with scenarios {
   with_tool(() => {
-    expect run_command("mix -t C=silent -t O=stated --to gaussian") == CommandResult {
+    expect run_command("mix -t C=unstated -t O=spherical --to gaussian") == CommandResult {
       stdout: """
         C     0
         S    1   1.00
@@ -359,41 +370,29 @@ test "the note on unstated elements doesn't replace any other" with scenarios {
       stderr: reminder("gaussian", "spherical", "O") + unstated_note("C"),
     }
 
-    expect run_command("mix -t H,C=stated --fallback silent --to nwchem").stderr
-      == unstated_note("C") + "basis: note: stated has no C, so it was taken from the fallback\n"
+    expect run_command("mix -t H,C=spherical --fallback unstated --to nwchem").stderr
+      == unstated_note("C") + fallback_note("spherical", "C")
   })
 }
 
-const cartesian_carbon = "BASIS \"ao basis\" CARTESIAN\nC S\n 0.16 1.0\nC D\n 0.8 1.0\nEND\n"
-
-const spherical_three =
-  "BASIS \"ao basis\" SPHERICAL\nH S\n 0.122 1.0\nN D\n 0.817 1.0\nO D\n 1.185 1.0\nEND\n"
-
-const unstated_three =
-  "O 0\nD 1 1.00\n 0.8 1.0\n****\nH 0\nS 1 1.00\n 0.161 1.0\n****\nC 0\nD 1 1.00\n 0.8 1.0\n****\n"
-
 test "each kind gets a reminder that names its elements, with spherical first" with scenarios {
   with_tool(() => {
-    write_file("cart.nw", cartesian_carbon)
-    write_file("sph.nw", spherical_three)
-    expect run_command("mix -t C=cart.nw -t H,N,O=sph.nw --to gaussian") == CommandResult {
-      stdout: "C     0\nS    1   1.00\n     0.16     1.0\nD    1   1.00\n     0.8     1.0\n****\n"
+    expect run_command("mix -t F=cartesian -t H,N,O=spherical --to gaussian") == CommandResult {
+      stdout: "F     0\nS    1   1.00\n     0.39     1.0\nD    1   1.00\n     1.64     1.0\n****\n"
         + "H     0\nS    1   1.00\n     0.122     1.0\n****\n"
         + "N     0\nD    1   1.00\n     0.817     1.0\n****\n"
-        + "O     0\nD    1   1.00\n     1.185     1.0\n****\n",
-      stderr: reminder("gaussian", "spherical", "N, O") + reminder("gaussian", "cartesian", "C"),
+        + "O     0\nS    1   1.00\n     0.3     1.0\nD    1   1.00\n     1.185     1.0\n****\n",
+      stderr: reminder("gaussian", "spherical", "N, O") + reminder("gaussian", "cartesian", "F"),
     }
   })
 }
 
 test "a reminder leaves out an unstated element" with scenarios {
   with_tool(() => {
-    write_file("pople.gbs", unstated_three)
-    write_file("sph.nw", spherical_three)
-    expect run_command("mix -t C=pople.gbs -t O=sph.nw --to turbomole") == CommandResult {
-      stdout: "$basis\n*\nc custom\n*\n   1  d\n     0.8     1.0\n"
-        + "*\no custom\n*\n   1  d\n     1.185     1.0\n*\n$end\n",
-      stderr: reminder("turbomole", "spherical", "O") + unstated_note("C"),
+    expect run_command("mix -t O=unstated -t N=spherical --to turbomole") == CommandResult {
+      stdout: "$basis\n*\no custom\n*\n   1  d\n     0.8     1.0\n"
+        + "*\nn custom\n*\n   1  d\n     0.817     1.0\n*\n$end\n",
+      stderr: reminder("turbomole", "spherical", "N") + unstated_note("O"),
     }
   })
 }
@@ -401,13 +400,11 @@ test "a reminder leaves out an unstated element" with scenarios {
 test "a reminder names the elements that --harmonics settled, in each output's order"
     with scenarios {
   with_folder(() => {
-    write_file("pople.gbs", unstated_three)
-    write_file("sph.nw", spherical_three)
-    expect run_command("convert pople.gbs sph.nw --to gamess --harmonics cartesian --out new")
+    expect run_command("convert unstated spherical --to gamess --harmonics cartesian --out new")
       == CommandResult {
-        stdout: "new/pople.gms\nnew/sph.gms\n",
-        stderr: from_input("pople.gbs", reminder("gamess", "cartesian", "O, C"))
-          + from_input("sph.nw", reminder("gamess", "cartesian", "N, O")),
+        stdout: "new/unstated.gms\nnew/spherical.gms\n",
+        stderr: from_input("unstated", reminder("gamess", "cartesian", "O, C"))
+          + from_input("spherical", reminder("gamess", "cartesian", "N, O")),
       }
   })
 }
@@ -421,14 +418,13 @@ fn partly_unstated(symbols: Str) -> CommandResult {
 test "a mix doesn't give one file's word to an element from another" with scenarios {
   target = each("nwchem", "molpro")
   parts = each(
-    "-t C=silent -t O=stated",
-    "-t C,O=stated --fallback silent",
-    "-t C,O=silent --fallback stated",
-    "-t N=cartesian -t C=silent",
-    "-t N=cartesian -t O=stated -t C=silent",
+    "-t C=unstated -t O=spherical",
+    "-t C,O=spherical --fallback unstated",
+    "-t C,N=unstated --fallback spherical",
+    "-t F=cartesian -t C=unstated",
+    "-t F=cartesian -t O=spherical -t C=unstated",
   )
   with_tool(() => {
-    write_file("cartesian", cartesian_d.replace("O 0", "N 0"))
     expect run_command("mix {parts} --to {target}") == partly_unstated("C")
     expect run_command("mix {parts} --to {target} -o old") == partly_unstated("C")
     expect read_file("old") == "what was there"
@@ -437,7 +433,7 @@ test "a mix doesn't give one file's word to an element from another" with scenar
 
 test "--harmonics settles a mix of stated and unstated elements" with scenarios {
   with_tool(() => {
-    expect run_command("mix -t C=silent -t O=stated --to nwchem --harmonics cartesian")
+    expect run_command("mix -t C=unstated -t O=spherical --to nwchem --harmonics cartesian")
       == CommandResult {
         stdout: """
           BASIS "ao basis" CARTESIAN PRINT
@@ -500,10 +496,7 @@ test "each element with a repeat gets one note, if it's in the output" with scen
     ("convert pasted -e H,He", hydrogen),
     ("convert pasted -e He", ""),
     ("mix -t He=pasted -t C=pair --fallback pasted", ""),
-    (
-      "mix -t H=pair --fallback pasted",
-      hydrogen + "basis: note: pair has no H, so it was taken from the fallback\n",
-    ),
+    ("mix -t H=pair --fallback pasted", hydrogen + fallback_note("pair", "H")),
   )
   with_tool(() => {
     write_file("pasted", "basis=\{d,C,1,1,1;s,C,2;p,C,2;p,H,2;p,He,2;s,C,2;p,H,2}")
@@ -597,25 +590,27 @@ test "a mix's refusal, words and notes agree with a plain model" (
   })
 }
 
+fn fallback_note(file: Str, symbol: Str) -> Text {
+  "basis: note: {file} has no {symbol}, so it was taken from the fallback\n"
+}
+
 fn potentials_note(symbols: Str, target: Str) -> Text {
   "basis: note: the output has a potential for {symbols}, and the job must ask for each potential, "
     + "or {target} won't use it\n"
 }
 
-// H has no potential, and the potentials aren't in the order of the functions.
-const cored = "basis=\{s,I,1;s,H,2;s,Na,3;ecp,Na,10,0;1;2,4,5;ecp,I,28,0;1;2,6,7}"
-
 test "one note names the elements with a potential, where the job has to ask for them"
     with scenarios {
   target = each(Dialect.all)
   (command, symbols) = each(
-    ("convert cored", "I, Na"),
-    ("convert cored -e Na,H,I", "Na, I"),
-    ("convert cored -e H", ""),
-    ("mix -t C=pair -t I=cored", "I"),
+    ("convert salt", "I, Na"),
+    ("convert salt -e Na,H,I", "Na, I"),
+    ("convert salt -e H", ""),
+    ("mix -t C=pair -t I=salt", "I"),
   )
   with_tool(() => {
-    write_file("cored", cored)
+    // H has no potential, and the potentials aren't in the order of the functions.
+    write_file("salt", "basis=\{s,I,1;s,H,2;s,Na,3;ecp,Na,10,0;1;2,4,5;ecp,I,28,0;1;2,6,7}")
     is_noted = target is :gaussian | :gamess | :turbomole and symbols != ""
     expect run_command("{command} --to {target.name} -o new")
       == CommandResult { stderr: if is_noted { potentials_note(symbols, target.name) } else { "" } }
@@ -624,13 +619,17 @@ test "one note names the elements with a potential, where the job has to ask for
 
 test "--harmonics and the other notes leave potentials alone" with scenarios {
   with_tool(() => {
-    write_file("cored", "basis=\{s,I,1;d,Na,3,3;ecp,I,28,3;2;2,1,1;2,1,1{";1;2,1,1".repeat(3)}}")
-    expect run_command("convert cored --to gamess -o new").stderr
+    write_file(
+      "three_notes",
+      "basis=\{s,I,1;d,Na,3,3;ecp,I,28,3;2;2,1,1;2,1,1{";1;2,1,1".repeat(3)}}",
+    )
+    expect run_command("convert three_notes --to gamess -o new").stderr
       == unstated_note("Na") + repeats_note("Na", "d") + potentials_note("I", "gamess")
-    expect run_command("convert cored -e I --to molpro --harmonics cartesian")
-      == run_command("convert cored -e I --to molpro")
-    expect run_command("convert cored --to nwchem --harmonics cartesian -o new").exit_code == 0
-    expect run_command("compare cored new") == CommandResult { stdout: "same\n" }
+    expect run_command("convert three_notes -e I --to molpro --harmonics cartesian")
+      == run_command("convert three_notes -e I --to molpro")
+    expect run_command("convert three_notes --to nwchem --harmonics cartesian -o new").exit_code
+      == 0
+    expect run_command("compare three_notes new") == CommandResult { stdout: "same\n" }
   })
 }
 
@@ -1001,7 +1000,7 @@ test "in a mix, an element gets a potential only from the file that gave its fun
         END
 
         """,
-      stderr: "basis: note: all.tm has no Cl, so it was taken from the fallback\n",
+      stderr: fallback_note("all.tm", "Cl"),
     }
   })
 }
@@ -1141,13 +1140,8 @@ test "whatever each file of a mix has, functions and a potential come from the s
   })
 }
 
-const small_h = "H 0\nS 2 1.00\n 5.447178 0.156285\n 0.824547 0.904691\n****\n"
-const small = small_h + "O 0\nS 1 1.00\n 0.3023 1.0\nD 1 1.00\n 1.185 1.0\n****\n"
-
-const cored_sodium = "BASIS \"ao basis\" PRINT\nNa S\n 0.0221 1.0\nEND\nECP\nNa nelec 10\nNa ul\n1 175.550259 -10.0\nEND\n"
-
-fn small_turbomole(exponent: Str) -> Text {
-  "$basis\n*\nh small\n*\n 1 s\n {exponent} 1.0\n*\nhe small\n*\n 1 s\n 0.2976 1.0\n*\n$end\n"
+fn turbomole_set(exponent: Str) -> Text {
+  "$basis\n*\nh mine\n*\n 1 s\n {exponent} 1.0\n*\nhe mine\n*\n 1 s\n 0.2976 1.0\n*\n$end\n"
 }
 
 // The folder `new` has a file that's no output, and an earlier run's output for `pair`.
@@ -1173,12 +1167,12 @@ fn from_input(input: Str, stderr: Str) -> Text {
 
 test "inputs in different dialects are converted into a folder" with scenarios {
   with_folder(() => {
-    write_file("sets/lanl.nw", cored_sodium)
-    write_file("sets/small.gbs", small)
-    expect run_command("convert sets/lanl.nw sets/small.gbs --to molpro --out new")
+    write_file("sets/lanl.nw", sodium_with_potential)
+    write_file("sets/pople.gbs", unstated_set)
+    expect run_command("convert sets/lanl.nw sets/pople.gbs --to molpro --out new")
       == CommandResult {
-        stdout: "new/lanl.mpro\nnew/small.mpro\n",
-        stderr: from_input("sets/small.gbs", unstated_note("O")),
+        stdout: "new/lanl.mpro\nnew/pople.mpro\n",
+        stderr: from_input("sets/pople.gbs", unstated_note("O, C")),
       }
 
     expect run_command("compare sets/lanl.nw new/lanl.mpro") == CommandResult { stdout: "same\n" }
@@ -1188,9 +1182,9 @@ test "inputs in different dialects are converted into a folder" with scenarios {
 
 test "outputs are named after their inputs, and replace an earlier run's" with scenarios {
   with_folder(() => {
-    write_file("def2.v1.gbs", small)
-    write_file("job.2/basis", small_turbomole("0.122"))
-    write_file(".spare", small_h)
+    write_file("def2.v1.gbs", unstated_set)
+    write_file("job.2/basis", turbomole_set("0.122"))
+    write_file(".spare", lone_hydrogen)
     write_file("new/basis.nw", "BASIS\nH S\n 9.9 1.0\nEND\n")
     expect run_command("convert def2.v1.gbs job.2/basis .spare --elements H --to nwchem -o new/")
       == CommandResult { stdout: "new/def2.v1.nw\nnew/basis.nw\nnew/.spare.nw\n" }
@@ -1201,7 +1195,7 @@ test "outputs are named after their inputs, and replace an earlier run's" with s
 
 test "even one input goes into a folder, and its notes name it" with scenarios {
   with_folder(() => {
-    write_file("lanl.nw", cored_sodium)
+    write_file("lanl.nw", sodium_with_potential)
     expect run_command("convert lanl.nw --to gamess --out new") == CommandResult {
       stdout: "new/lanl.gms\n",
       stderr: "basis: note: lanl.nw: the output has a potential for Na, and the job must ask for "
@@ -1212,9 +1206,9 @@ test "even one input goes into a folder, and its notes name it" with scenarios {
 
 test "an earlier output stays when a later input is refused" with scenarios {
   with_folder(() => {
-    write_file("good.gbs", small_h)
-    write_file("short.gbs", small_h.replace("S 2", "S 3"))
-    write_file("new/good.tm", small_turbomole("0.75"))
+    write_file("good.gbs", lone_hydrogen)
+    write_file("short.gbs", lone_hydrogen.replace("S 2", "S 3"))
+    write_file("new/good.tm", turbomole_set("0.75"))
     expect_refused_with_no_change(
       "convert good.gbs short.gbs --to turbomole --out new",
       "short.gbs:2: the block's count is 3, but it has 2 rows",
@@ -1231,10 +1225,10 @@ test "only the first bad input is named, with no notes on the others" with scena
     ("miscounted", "miscounted:2: the block's count is 2, but it has 1 row"),
     ("./dunning", "./dunning has no C"),
   )
-  second = each("gone", "old", "stated")
+  second = each("gone", "old", "spherical")
   with_folder(() => {
     expect_refused_with_no_change(
-      "convert silent pair {first} {second} -e C --to nwchem -o new",
+      "convert unstated pair {first} {second} -e C --to nwchem -o new",
       message,
     )
   })
@@ -1243,8 +1237,8 @@ test "only the first bad input is named, with no notes on the others" with scena
 test "several inputs need a folder that exists" with scenarios {
   out = each("", "--out both.gms", "--out old", "--out absent/")
   with_folder(() => {
-    write_file("a.gbs", small_h)
-    write_file("b.nw", cored_sodium)
+    write_file("a.gbs", lone_hydrogen)
+    write_file("b.nw", sodium_with_potential)
     expect_refused_with_no_change(
       "convert a.gbs b.nw --to gamess {out}",
       "several inputs need --out to name a folder that exists",
@@ -1277,8 +1271,8 @@ test "each output and its notes are what its input alone gives" (
   with_folder(() => {
     write_file("first", first.text_for("O"))
     write_file("second", second.text_for("O"))
-    write_file("cored", cored_sodium)
-    inputs = ["second", "cored", "first"]
+    write_file("sodium", sodium_with_potential)
+    inputs = ["second", "sodium", "first"]
     done = run_command("convert {inputs.join(" ")} {options} -o new")
     paths = done.stdout.lines()
     expect done.exit_code == 0 and paths.size == inputs.size
@@ -1296,8 +1290,8 @@ test "each output and its notes are what its input alone gives" (
 test "two inputs whose outputs have the same name are refused" with scenarios {
   other = each("sets/pair", "pair.gbs", "./pair", "pair")
   with_folder(() => {
-    write_file("sets/pair", small)
-    write_file("pair.gbs", small)
+    write_file("sets/pair", unstated_set)
+    write_file("pair.gbs", unstated_set)
     expect_refused_with_no_change(
       "convert pople pair dunning {other} --to nwchem -o new",
       "pair and {other} would both be written to pair.nw",
@@ -1312,7 +1306,7 @@ test "no output in a folder overwrites an input" with scenarios {
     ("pair new/kept.nw pople", "new/../new"),
   )
   with_folder(() => {
-    write_file("new/kept.nw", stated_oxygen)
+    write_file("new/kept.nw", spherical_set)
     expect_refused_with_no_change(
       "convert {inputs} --to nwchem -o {folder}",
       "the output would overwrite the input new/kept.nw",
@@ -1351,14 +1345,14 @@ test "a bad input is named ahead of any trouble with the outputs" with scenarios
 test "when the disk fills up, the outputs that were saved still get their notes" with scenarios {
   with_folder(() => {
     write_file("new/dunning.nw", "what was there")
-    alone = run_command("convert silent --to nwchem")
+    alone = run_command("convert unstated --to nwchem")
     scenarios.main_host().edit_disk(disk => { disk.free_bytes = alone.stdout.size + 10 })
-    expect run_command("convert silent dunning pair --to nwchem -o new") == CommandResult {
+    expect run_command("convert unstated dunning pair --to nwchem -o new") == CommandResult {
       exit_code: 2,
-      stderr: from_input("silent", alone.stderr) + "basis: new/dunning.nw: the disk is full\n",
+      stderr: from_input("unstated", alone.stderr) + "basis: new/dunning.nw: the disk is full\n",
     }
 
-    expect read_file("new/silent.nw") == alone.stdout
+    expect read_file("new/unstated.nw") == alone.stdout
     expect read_file("new/dunning.nw") == "what was there"
     expect read_file("new/pair.nw") == "what was there"
   })
@@ -1369,7 +1363,7 @@ test "names that differ only in case are two outputs, unless the disk takes them
   ignores_case = each(false, true)
   with_folder(() => {
     scenarios.main_host().edit_disk(disk => { disk.ignores_case = ignores_case })
-    write_file("sets/PAIR", small_h)
+    write_file("sets/PAIR", lone_hydrogen)
     done = run_command("convert pair sets/PAIR --to gaussian -o new")
     expect done
       == if ignores_case {
@@ -1397,7 +1391,7 @@ test "whatever fails, each output in a folder is the old one or the new one" wit
 test "two runs that share a folder and one output act as if one ran after the other"
     with scenarios {
   with_folder(() => {
-    write_file("sets/pair", small_h)
+    write_file("sets/pair", lone_hydrogen)
     check_concurrent(
       "convert pople pair --to nwchem -o new",
       "convert sets/pair dunning --to nwchem -o new",
@@ -1431,7 +1425,7 @@ test "whenever another run saves, a clash is reported just if two outputs are on
   with_folder(() => {
     scenarios.main_host().edit_disk(disk => { disk.ignores_case = ignores_case })
     write_file("sets/{first}", pair)
-    write_file("more/{second}", small_h)
+    write_file("more/{second}", lone_hydrogen)
     expect run_overlapped(command, [other])
       == if ignores_case and are_alike {
         refused("sets/{first} and more/{second} would both be written to {second}.gbs")
@@ -1479,10 +1473,9 @@ test "a Molpro file may begin with spherical or cartesian and a semicolon" with 
 test "an empty file or standard input is refused at line 1" with scenarios {
   with_tool(() => {
     write_file("empty.gbs", "")
-    write_file("cart.nw", cartesian_carbon)
     expect run_command("convert empty.gbs --to nwchem")
       == refused("empty.gbs:1: the file ends without a basis set")
-    expect run_command("compare - cart.nw", input: "")
+    expect run_command("compare - cartesian", input: "")
       == refused("standard input:1: the file ends without a basis set")
   })
 }
@@ -1614,7 +1607,7 @@ test "one mix may get every kind of note, in a fixed order" with scenarios {
         + unstated_note("C")
         + repeats_note("C", "d")
         + potentials_note("C", "gamess")
-        + "basis: note: own.nw has no C, so it was taken from the fallback\n",
+        + fallback_note("own.nw", "C"),
     }
   })
 }

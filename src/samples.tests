@@ -114,7 +114,7 @@ pub fn small_set() -> BasisSet {
 }
 
 // The same with two potentials, one of which has a zero, a repeat and terms that aren't in order.
-pub fn cored_set() -> BasisSet {
+pub fn set_with_potentials() -> BasisSet {
   var set = small_set()
   set[:hydrogen].potential = potential_of(0, ["1:21.25:-0.125"])
   set[:carbon].potential =
