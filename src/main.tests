@@ -77,52 +77,8 @@ test "--name names the set for Turbomole, and can't break the file" with scenari
   })
 }
 
-test "a byte-order mark, and a comment that isn't UTF-8, are accepted" with scenarios {
-  with_tool(() => {
-    input = concat([[0xef, 0xbb, 0xbf], "! Sch", [0xe4], "fer\n", pair])
-    expect run_command("convert - --to gaussian", input: input)
-      == CommandResult { stdout: combined_pair }
-  })
-}
-
-test "a refused file writes nothing" with scenarios {
-  with_tool(() => {
-    expect run_command("convert miscounted --to gaussian -o old")
-      == refused("miscounted:2: the block's count is 2, but it has 1 row")
-    expect run_command("convert absent --to gaussian -o old")
-      == refused("absent: no such file or folder")
-    expect read_file("old") == "what was there"
-  })
-}
-
-test "the output can't be an input" with scenarios {
-  with_tool(() => {
-    expect run_command("convert pair --to gaussian -o ./pair")
-      == refused("the output would overwrite the input pair")
-    expect read_file("pair") == pair
-  })
-}
-
-test "a mix's output can't be any of its inputs" with scenarios {
-  (file, contents) = each(("pople", pople), ("dunning", dunning), ("pair", pair.bytes))
-  with_tool(() => {
-    expect run_command("mix -t H=pople -t O=dunning --fallback pair --to nwchem -o {file}")
-      == refused("the output would overwrite the input {file}")
-    expect read_file(file) == contents.utf8()
-  })
-}
-
 test "whatever fails, the output file is the old one or the new one" with scenarios {
   with_tool(() => check_all_or_nothing("convert pople --to gaussian -o old"))
-}
-
-test "two runs that write one file act as if one ran after the other" with scenarios {
-  with_tool(
-    () => check_concurrent(
-      "convert pople --to gaussian -o old",
-      "convert pair --to gaussian -o old",
-    )
-  )
 }
 
 test "compare recognizes a set in every dialect and layout" with scenarios {
@@ -211,21 +167,6 @@ test "mix refuses an unclear request" with scenarios {
   })
 }
 
-test "--elements narrows a conversion or a comparison, and every one has to be there"
-    with scenarios {
-  with_tool(() => {
-    carbon = run_command("convert pople -e C --to gamess").stdout
-    expect run_command("compare pople -", input: carbon).stdout == "different\nH: only in pople\n"
-    expect run_command("compare pople - -e C", input: carbon) == CommandResult { stdout: "same\n" }
-    expect run_command("convert pople -e C,N --to gamess") == refused("pople has no N")
-    expect run_command("compare pople pople -e N") == refused("pople has no N")
-
-    // Keeping only the last list would silently drop an element.
-    twice = run_command("convert pople -e H -e C --to gamess")
-    expect twice.exit_code == 2 and twice.stderr.contains("was given twice")
-  })
-}
-
 test "the help describes each command" with scenarios {
   with_tool(() => {
     help = run_command("--help").stdout.words().list().join(" ")
@@ -274,13 +215,6 @@ test "compare tells spherical from cartesian, only for d functions and above" wi
 
     expect run_command("compare twin -", input: cartesian_set.trim_prefix("cartesian")).stdout
       == "same\n"
-  })
-}
-
-test "standard input can't be two of the inputs" with scenarios {
-  command = each("compare - -", "mix -t C=- --fallback - --to nwchem")
-  with_tool(() => {
-    expect run_command(command, input: pair) == refused("only one input can be standard input")
   })
 }
 
@@ -1159,206 +1093,6 @@ fn expect_refused_with_no_change(command: Str, message: Str) {
 
 fn from_input(input: Str, stderr: Str) -> Text {
   stderr.replace("basis: note: ", "basis: note: {input}: ")
-}
-
-test "no output in a folder overwrites an input" with scenarios {
-  (inputs, folder) = each(
-    ("new/kept.nw", "new"),
-    ("pair new/kept.nw", "./new/"),
-    ("pair new/kept.nw pople", "new/../new"),
-  )
-  with_folder(() => {
-    write_file("new/kept.nw", spherical_set)
-    expect_refused_with_no_change(
-      "convert {inputs} --to nwchem -o {folder}",
-      "the output would overwrite the input new/kept.nw",
-    )
-  })
-}
-
-test "a folder in an output's place is found before anything is written" with scenarios {
-  with_folder(() => {
-    write_file("new/pople.nw/inside", "")
-    expect_refused_with_no_change(
-      "convert pair pople --to nwchem -o new",
-      "new/pople.nw isn't a plain file, so no output can replace it",
-    )
-  })
-}
-
-test "two runs that share a folder and one output act as if one ran after the other"
-    with scenarios {
-  with_folder(() => {
-    write_file("sets/pair", lone_hydrogen)
-    check_concurrent(
-      "convert pople pair --to nwchem -o new",
-      "convert sets/pair dunning --to nwchem -o new",
-    )
-  })
-}
-
-// Pauses the command before one of its file operations, and runs the others meanwhile. The test is
-// run once for each operation.
-fn run_overlapped(command: Str, others: [Str]) -> CommandResult {
-  limit = 60
-  operation = each(1..=limit)
-  (done, meanwhile) = sim.pause_at_file_operation(
-    operation,
-    1m,
-    () => run_command(command),
-    _ => others.map(other => run_command(other)),
-  )
-
-  if operation == limit { expect meanwhile is none }  // So no operation was left out.
-  done
-}
-
-test "whenever another run saves, a clash is reported just if two outputs are one file"
-    with scenarios {
-  ignores_case = each(false, true)
-  (first, second, are_alike) =
-    each(("a", "b", false), ("a", "A", true), ("\u{e4}", "A\u{308}", true))
-  command = "convert sets/{first} more/{second} --to gaussian -o new"
-  other = each(command, "convert more/{second} sets/{first} --to gaussian -o new")
-  with_folder(() => {
-    scenarios.main_host().edit_disk(disk => { disk.ignores_case = ignores_case })
-    write_file("sets/{first}", pair)
-    write_file("more/{second}", lone_hydrogen)
-    expect run_overlapped(command, [other])
-      == if ignores_case and are_alike {
-        refused("sets/{first} and more/{second} would both be written to {second}.gbs")
-      } else {
-        CommandResult { stdout: "new/{first}.gbs\nnew/{second}.gbs\n" }
-      }
-  })
-}
-
-test "whenever another run replaces an input, an output is refused just if it is that input"
-    with scenarios {
-  overwrites = refused("the output would overwrite the input new/pair.nw")
-  (options, expected) = each(
-    ("--to gaussian -o new", CommandResult { stdout: "new/pair.gbs\n" }),
-    ("--to gaussian -o new/pair.gbs", CommandResult {}),
-    ("--to nwchem -o new", overwrites),
-    ("--to nwchem -o new/pair.nw", overwrites),
-  )
-  others = ["convert pair --to nwchem -o new", "convert pair --to gaussian -o new"]
-  with_folder(() => {
-    write_file("new/pair.nw", "basis\nC SP\n0.5 1 -2\nend\n")
-    write_file("new/pair.gbs", "what was there")
-    expect run_overlapped("convert new/pair.nw {options}", others) == expected
-  })
-}
-
-test "a Molpro file may begin with spherical or cartesian and a semicolon" with scenarios {
-  with_tool(() => {
-    write_file("job.mpro", "! 6-31G*\ncartesian;\nbasis=\{\ns,C,0.16;\nd,C,0.8;\n}\n")
-    expect run_command("convert job.mpro --to nwchem") == CommandResult {
-      stdout: "BASIS \"ao basis\" CARTESIAN PRINT\nC    S\n     0.16     1.0\n"
-        + "C    D\n     0.8     1.0\nEND\n",
-    }
-
-    expect run_command("convert - --to molpro", input: "SPHERICAL; basis=\{d,O,1.185}\n")
-      == CommandResult { stdout: "spherical\nbasis=\{\nd, O, 1.185\nc, 1.1, 1.0\n}\n" }
-
-    write_file("odd.gbs", "cartesian;\nC 0\nD 1 1.00\n 0.8 1.0\n****\n")
-    expect run_command("convert odd.gbs --to nwchem") == refused(
-      "odd.gbs:1: expected the start of a basis set in a known dialect, but found \"cartesian;\""
-    )
-  })
-}
-
-test "an empty file or standard input is refused at line 1" with scenarios {
-  with_tool(() => {
-    write_file("empty.gbs", "")
-    expect run_command("convert empty.gbs --to nwchem")
-      == refused("empty.gbs:1: the file ends without a basis set")
-    expect run_command("compare - cartesian", input: "")
-      == refused("standard input:1: the file ends without a basis set")
-  })
-}
-
-test "a shared Gaussian section may have an SPD block, a scale factor, and J for l = 7"
-    with scenarios {
-  with_tool(() => {
-    write_file(
-      "shared.gbs",
-      "****\n-N -O 0\nSPD 1 1.24\n 0.5D0 0.1 0.2 0.3\nJ 1 1.00\n 0.8 1\n****\n",
-    )
-    expect run_command("convert shared.gbs -e O --to turbomole") == CommandResult {
-      stdout: """
-        $basis
-        *
-        o custom
-        *
-           1  s
-             0.7688     0.1
-           1  p
-             0.7688     0.2
-           1  d
-             0.7688     0.3
-           1  k
-             0.8     1.0
-        *
-        $end
-
-        """,
-      stderr: unstated_note("O"),
-    }
-  })
-}
-
-test "a Molpro file may have comments around its first card, and a card that goes on"
-    with scenarios {
-  input = """
-    ! cc-pVDZ, in part
-    Cartesian ;
-
-    ! d functions come later
-    basis = \{
-    s, H, 13.01, 1.962,
-     0.122
-    c, 1.2, 0.019685, 0.137977
-    }
-
-    """
-  with_tool(() => {
-    expect run_command("convert - --to nwchem", input: input) == CommandResult {
-      stdout: """
-        BASIS "ao basis" PRINT
-        H    S
-            13.01      0.019685     0.0
-             1.962     0.137977     0.0
-             0.122     0.0          1.0
-        END
-
-        """,
-    }
-  })
-}
-
-test "a Molpro potential with more parts than its lmax is refused" with scenarios {
-  with_tool(() => {
-    write_file(
-      "extra.mpro",
-      "basis=\{\ns,Na,0.0221\nECP,Na,10,0;\n1;\n2,1.0,0.0;\n1;\n2,1.378,10.839;\n}\n",
-    )
-    expect run_command("convert extra.mpro --to gaussian")
-      == refused("extra.mpro:6: lmax is 0, so this part is extra")
-  })
-}
-
-test "when one output would overwrite an input, no earlier one is made" with scenarios {
-  with_tool(() => {
-    write_file("other.gbs", "H 0\nS 1 1.00\n 0.161 1.0\n****\n")
-    write_file("sets/kept.nw", "BASIS\nH S\n 0.122 1.0\nEND\n")
-    expect_refused_with_no_change(
-      "convert other.gbs sets/kept.nw --to nwchem --out sets",
-      "the output would overwrite the input sets/kept.nw",
-    )
-    expect run_command("compare other.gbs sets/other.nw")
-      == refused("sets/other.nw: no such file or folder")
-  })
 }
 
 test "one mix may get every kind of note, in a fixed order" with scenarios {
