@@ -1,8 +1,6 @@
-// These tests run the real main on a simulated machine.
-import sim
-import server/scenarios {
-  CommandResult, check_all_or_nothing, check_concurrent, read_file, run_command, write_file,
-}
+// The samples and helpers that the tests in command/ share. Those run the real main on a simulated
+// machine.
+import server/scenarios { CommandResult, run_command, write_file }
 import ./samples { SampleFunction }
 
 const pople: [u8] = embed "../examples/6-31g.gbs"
@@ -28,60 +26,6 @@ const lone_hydrogen = "H 0\nS 2 1.00\n 5.447178 0.156285\n 0.824547 0.904691\n**
 const sodium_with_potential = "BASIS \"ao basis\" PRINT\nNa S\n 0.0221 1.0\nEND\n"
   + "ECP\nNa nelec 10\nNa ul\n1 175.550259 -10.0\nEND\n"
 
-// The file `old` stands for an output from an earlier run.
-fn with_tool(scene: fn()) {
-  files: List<(Str, [u8])> = [
-    ("pople", pople),
-    ("dunning", dunning),
-    ("pair", pair.bytes),
-    ("unstated", unstated_set.bytes),
-    ("spherical", spherical_set.bytes),
-    ("cartesian", cartesian_set.bytes),
-    ("miscounted", "H 0\nS 2 1.00\n1 1\n****\n".bytes),
-    ("old", "what was there".bytes),
-  ]
-  scenarios.run(main, autostart: false, files: files, scene)
-}
-
-fn refused(message: Str) -> CommandResult {
-  CommandResult { exit_code: 2, stderr: "basis: {message}\n" }
-}
-
-test "convert reads a file or standard input, and prints or saves" with scenarios {
-  with_tool(() => {
-    expect run_command("convert pair --to gaussian") == CommandResult { stdout: combined_pair }
-    expect run_command("convert - --to gaussian", input: pair)
-      == CommandResult { stdout: combined_pair }
-    expect run_command("convert pair --to gaussian -o old") == CommandResult {}
-    expect read_file("old") == combined_pair
-    expect run_command("convert pople --to gaussian").stdout
-      .contains("7.86827235     -0.1193324198")
-  })
-}
-
-test "the help describes each command" with scenarios {
-  with_tool(() => {
-    help = run_command("--help").stdout.words().list().join(" ")
-    expect help.contains("convert [FILES...] write a set")
-    expect help.contains("mix assemble a set")
-    expect help.contains("compare FIRST SECOND say whether")
-  })
-}
-
-fn reminder(target: Str, kind: Str, symbols: Str) -> Text {
-  "basis: note: a {target} file can't say that its functions are {kind} for {symbols}, so say that "
-    + "in the job\n"
-}
-
-fn unstated_note(symbols: Str) -> Text {
-  "basis: note: spherical or cartesian isn't stated for {symbols}, so the program that reads the "
-    + "file will use its own default (see --harmonics)\n"
-}
-
-fn repeats_note(symbol: Str, letters: Str) -> Text {
-  "basis: note: {symbol} repeats one or more functions ({letters}), and every copy was written\n"
-}
-
 // One element's file: its word, and some functions, of which the first few are pasted again.
 data SampleFile {
   word: Harmonics?,
@@ -104,323 +48,19 @@ fn SampleFile.text_for(self, symbol: Str) -> Text {
   "basis {@word?.name else ""}\n{blocks.join("")}end\n"
 }
 
-fn fallback_note(file: Str, symbol: Str) -> Text {
-  "basis: note: {file} has no {symbol}, so it was taken from the fallback\n"
-}
-
-fn potentials_note(symbols: Str, target: Str) -> Text {
-  "basis: note: the output has a potential for {symbols}, and the job must ask for each potential, "
-    + "or {target} won't use it\n"
-}
-
-const lanl = """
-  H     0
-  S    1   1.00
-        0.1776000              1.0000000
-  ****
-  Na     0
-  S    2   1.00
-        0.4972000             -0.2753574
-        0.0560000              1.0989969
-  ****
-
-  NA     0
-  NA-ECP     2     10
-  d potential
-    2
-  1    175.5502590            -10.0000000
-  2     35.0516791            -47.4902024
-  s-d potential
-    2
-  0    243.3605846              3.0000000
-  1      0.415764759D+02       36.2847626
-  p-d potential
-    1
-  0   1257.2650682              5.0000000
-
-  """
-
-test "a Gaussian potential is written for NWChem, with no note" with scenarios {
-  with_tool(() => {
-    write_file("lanl.gbs", lanl)
-    expect run_command("convert lanl.gbs --to nwchem") == CommandResult {
-      stdout: """
-        BASIS "ao basis" PRINT
-        H    S
-             0.1776     1.0
-        Na   S
-             0.4972    -0.2753574
-             0.056      1.0989969
-        END
-
-        ECP
-        Na   nelec 10
-        Na   ul
-             1    175.550259     -10.0
-             2     35.0516791    -47.4902024
-        Na   S
-             0    243.3605846     3.0
-             1     41.5764759    36.2847626
-        Na   P
-             0    1257.2650682     5.0
-        END
-
-        """,
-    }
-  })
-}
-
-test "NWChem's potentials are written for GAMESS, in the order of the functions" with scenarios {
-  with_tool(() => {
-    write_file(
-      "stuttgart.nw",
-      """
-        BASIS "ao basis" PRINT
-        K    S
-          0.0372  1.0
-        Na    S
-          0.0221  1.0
-        END
-
-
-        ECP
-        Na nelec 10
-        Na P
-        2      0.6639000              2.3110
-        Na ul
-        2      1.0000000              0.0000000
-        Na S
-        2      1.3780000             10.8390
-        K nelec 18
-        K ul
-        1      0.5                   -1.25
-        END
-
-        """,
-    )
-    expect run_command("convert stuttgart.nw --to gamess") == CommandResult {
-      stdout: """
-        $DATA
-
-        POTASSIUM
-        S   1
-        1      0.0372     1.0
-
-        SODIUM
-        S   1
-        1      0.0221     1.0
-
-        $END
-
-        $ECP
-        K-ECP GEN 18 0
-        1 ----- s potential -----
-            -1.25     1     0.5
-        NA-ECP GEN 10 2
-        1 ----- d potential -----
-             0.0     2     1.0
-        1 ----- s-d potential -----
-            10.839     2     1.378
-        1 ----- p-d potential -----
-             2.311     2     0.6639
-        $END
-
-        """,
-      stderr: potentials_note("K, Na", "gamess"),
-    }
-  })
-}
-
-test "a GAMESS potential is written for Turbomole, under the set's name" with scenarios {
-  with_tool(() => {
-    write_file(
-      "lanl.gms",
-      """
-        $DATA
-
-        SODIUM
-        S   1
-        1         0.0221000              1.0000000
-
-        $END
-
-        $ECP
-        NA-ECP GEN    10    2
-        2     ----- d-ul potential -----
-            -10.0000000      1     175.5502590
-            -47.4902024      2      35.0516791
-        2     ----- s-ul potential -----
-              3.0000000      0     243.3605846
-             36.2847626      1      41.5764759
-        1     ----- p-ul potential -----
-              5.0000000      0    1257.2650682
-        $END
-
-        """,
-    )
-    expect run_command("convert lanl.gms --to turbomole --name LANL2DZ") == CommandResult {
-      stdout: """
-        $basis
-        *
-        na LANL2DZ
-        *
-           1  s
-             0.0221     1.0
-        *
-        $ecp
-        *
-        na LANL2DZ-ecp
-        *
-          ncore = 10   lmax = 2
-        d
-            -10.0           1    175.550259
-            -47.4902024     2     35.0516791
-        s-d
-             3.0           0    243.3605846
-            36.2847626     1     41.5764759
-        p-d
-             5.0     0    1257.2650682
-        *
-        $end
-
-        """,
-      stderr: potentials_note("Na", "turbomole"),
-    }
-  })
-}
-
-test "--elements takes just that element's potential" with scenarios {
-  with_tool(() => {
-    write_file(
-      "def2.tm",
-      """
-        $basis
-        *
-        rb def2-SVP
-        *
-            1   s
-              0.0193   1.0
-        *
-        i def2-SVP
-        *
-            1   p
-              0.1097   1.0
-        *
-        $ecp
-        *
-        rb def2-ecp
-        *
-          ncore = 28   lmax = 1
-        p
-            -12.3169000      2       3.8431140
-        s-p
-             89.5001980      2       5.0365510
-        *
-        i def2-ecp
-        *
-          ncore = 28   lmax = 1
-        #   coefficient   r^n   exponent
-        p
-            -21.84204000     2      19.45860900
-        s-p
-             49.99429300     2      40.01583500
-             21.84204000     2      19.45860900
-            281.02531700     2      17.42974700
-        *
-        $end
-
-        """,
-    )
-    expect run_command("convert def2.tm --elements I --to molpro") == CommandResult {
-      stdout: """
-        basis=\{
-        p, I, 0.1097
-        c, 1.1, 1.0
-        ECP, I, 28, 1;
-        1;
-        2, 19.458609, -21.84204;
-        3;
-        2, 40.015835, 49.994293;
-        2, 19.458609, 21.84204;
-        2, 17.429747, 281.025317;
-        }
-
-        """,
-    }
-  })
-}
-
-test "Molpro's potentials, inside the braces and after them, are written for Gaussian"
-    with scenarios {
-  with_tool(() => {
-    write_file(
-      "both.mpro",
-      """
-        basis=\{
-        s, Na, 0.0221
-        c, 1.1, 1.0
-        ecp,na,10,1,0;
-        1; 2,1.000000,0.000000;
-        2; 2,0.5,-1.5; 2,1.378,10.839;
-        s, I, 0.1135
-        c, 1.1, 1.0
-        }
-
-
-        ! Effective core Potentials
-        ECP, i, 28, 1 ;
-        1; !  ul potential
-        2,19.45860900,-21.84204000;
-        3; !  s-ul potential
-        2,40.01583500,49.99429300;
-        2,19.45860900,21.84204000;
-        2,17.42974700,281.02531700;
-
-        """,
-    )
-    expect run_command("convert both.mpro --to gaussian") == CommandResult {
-      stdout: """
-        Na     0
-        S    1   1.00
-             0.0221     1.0
-        ****
-        I     0
-        S    1   1.00
-             0.1135     1.0
-        ****
-
-        Na     0
-        Na-ECP 1 10
-        p potential
-          1
-             2     1.0     0.0
-        s-p potential
-          2
-             2     0.5      -1.5
-             2     1.378    10.839
-        I     0
-        I-ECP 1 28
-        p potential
-          1
-             2    19.458609    -21.84204
-        s-p potential
-          3
-             2    40.015835     49.994293
-             2    19.458609     21.84204
-             2    17.429747    281.025317
-
-        """,
-      stderr: potentials_note("Na, I", "gaussian"),
-    }
-  })
-}
-
-test "a wrong count of terms is refused, even if the element isn't wanted" with scenarios {
-  with_tool(() => {
-    write_file("short.gbs", lanl.replace("s-d potential\n  2", "s-d potential\n  3"))
-    expect run_command("convert short.gbs --elements H --to nwchem")
-      == refused("short.gbs:18: the part's count is 3, but it has 2 terms")
-  })
+// The file `old` stands for an output from an earlier run.
+fn with_tool(scene: fn()) {
+  files: List<(Str, [u8])> = [
+    ("pople", pople),
+    ("dunning", dunning),
+    ("pair", pair.bytes),
+    ("unstated", unstated_set.bytes),
+    ("spherical", spherical_set.bytes),
+    ("cartesian", cartesian_set.bytes),
+    ("miscounted", "H 0\nS 2 1.00\n1 1\n****\n".bytes),
+    ("old", "what was there".bytes),
+  ]
+  scenarios.run(main, autostart: false, files: files, scene)
 }
 
 // The folder `new` has a file that's no output, and an earlier run's output for `pair`.
@@ -432,6 +72,10 @@ fn with_folder(scene: fn()) {
   })
 }
 
+fn refused(message: Str) -> CommandResult {
+  CommandResult { exit_code: 2, stderr: "basis: {message}\n" }
+}
+
 fn all_files() -> Map<Text, List<u8>> { scenarios.main_host().edit_disk(disk => copy disk.files) }
 
 fn expect_refused_with_no_change(command: Str, message: Str) {
@@ -440,6 +84,38 @@ fn expect_refused_with_no_change(command: Str, message: Str) {
   expect all_files() == before
 }
 
+fn reminder(target: Str, kind: Str, symbols: Str) -> Text {
+  "basis: note: a {target} file can't say that its functions are {kind} for {symbols}, so say that "
+    + "in the job\n"
+}
+
+fn unstated_note(symbols: Str) -> Text {
+  "basis: note: spherical or cartesian isn't stated for {symbols}, so the program that reads the "
+    + "file will use its own default (see --harmonics)\n"
+}
+
+fn repeats_note(symbol: Str, letters: Str) -> Text {
+  "basis: note: {symbol} repeats one or more functions ({letters}), and every copy was written\n"
+}
+
+fn potentials_note(symbols: Str, target: Str) -> Text {
+  "basis: note: the output has a potential for {symbols}, and the job must ask for each potential, "
+    + "or {target} won't use it\n"
+}
+
+fn fallback_note(file: Str, symbol: Str) -> Text {
+  "basis: note: {file} has no {symbol}, so it was taken from the fallback\n"
+}
+
 fn from_input(input: Str, stderr: Str) -> Text {
   stderr.replace("basis: note: ", "basis: note: {input}: ")
+}
+
+test "the help describes each command" with scenarios {
+  with_tool(() => {
+    help = run_command("--help").stdout.words().list().join(" ")
+    expect help.contains("convert [FILES...] write a set")
+    expect help.contains("mix assemble a set")
+    expect help.contains("compare FIRST SECOND say whether")
+  })
 }
