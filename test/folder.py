@@ -2,28 +2,16 @@
 """Converts into a real folder: links, odd names, lost output, overlapping runs and many sets."""
 import os
 import signal
-import subprocess
 from concurrent.futures import ThreadPoolExecutor
+
+from helpers import read, run, write
 
 PLAIN = b"basis={s,H,0.5}"
 UNSTATED = b"basis={d,C,0.8}"
 
 
-def convert(*arguments, code=0, stdout=subprocess.PIPE, stderr=subprocess.PIPE, cwd=None):
-    command = [os.environ["PROGRAM"], "convert", "--to", "nwchem", *arguments]
-    done = subprocess.run(command, stdout=stdout, stderr=stderr, cwd=cwd, timeout=120)
-    assert done.returncode == code, (arguments[:9], done.returncode, done.stderr)
-    return done
-
-
-def write(path, contents):
-    with open(path, "wb") as file:
-        file.write(contents)
-
-
-def read(path):
-    with open(path, "rb") as file:
-        return file.read()
+def convert(*arguments, **options):
+    return run("convert", "--to", "nwchem", *arguments, **options)
 
 
 def state_of(folder):

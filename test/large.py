@@ -6,11 +6,10 @@ both a reader and its writer can't cancel out.
 """
 import gc
 import os
-import random
-import subprocess
 from collections import Counter
 
 from dialects import SYMBOLS, blocks_in
+from helpers import random_number, rng, run
 
 LAYOUTS = {
     "gaussian": ["separate", "sp"],
@@ -19,20 +18,7 @@ LAYOUTS = {
     "turbomole": ["separate"],
     "nwchem": ["separate", "sp", "general"],
 }
-rng = random.Random(1)
 gc.disable()  # Nothing here has a cycle, and looking for one is slow.
-
-
-def run(*arguments, code=0, notes=None):
-    done = subprocess.run([os.environ["PROGRAM"], *arguments], capture_output=True, text=True)
-    assert done.returncode == code, (arguments, done.returncode, done.stderr)
-    if notes is not None:
-        assert done.stderr.splitlines() == [f"basis: note: {note}" for note in notes], done.stderr
-    return done.stdout
-
-
-def random_number():
-    return f"{rng.randrange(1, 10 ** rng.randint(1, 25))}E{rng.randint(-30, 5)}"
 
 
 def random_weight():
@@ -105,24 +91,26 @@ mix = ["mix", "-t", "H-Ne=gamess", "-t", "Na-Xe=molpro", "-t", "Cs-Og=nwchem", "
        "--layout", "sp", "-o", "mixed"]
 run(*mix, code=2)
 assert not os.path.exists("mixed")
-run(*mix, "--harmonics", "spherical", notes=[])
+assert run(*mix, "--harmonics", "spherical").stderr == b""
 check_output("mixed", "nwchem", "sp")
-assert run("compare", "original", "turbomole") == "same\n"
+assert run("compare", "original", "turbomole").stdout == b"same\n"
 
 # One more digit, on the last weight of the last element, has to be noticed.
 text = open("original").read().removesuffix("\nEND\n")
 with open("changed", "w") as file:
     file.write(text + "1\nEND\n" if text.endswith("0.0") else "1E".join(text.rsplit("E", 1)) + "\nEND\n")
-assert len(run("compare", "changed", "gaussian", code=1).splitlines()) == 3
+assert len(run("compare", "changed", "gaussian", code=1).stdout.splitlines()) == 3
 
 # With no word, and every block pasted twice, the notes name every element in full.
 body = text.split("\n", 1)[1]
 with open("pasted", "w") as file:
     file.write(f"BASIS\n{body}\n{body}\nEND\n")
-run("convert", "pasted", "--to", "gaussian", "-o", "doubled", notes=[
+notes = [
     f"spherical or cartesian isn't stated for {', '.join(SYMBOLS)}, so the program that reads the "
     "file will use its own default (see --harmonics)",
     *(f"{symbol} repeats one or more functions (s, p, d, f, g, h, i, k), and every copy was written"
       for symbol in SYMBOLS),
-])
+]
+done = run("convert", "pasted", "--to", "gaussian", "-o", "doubled", text=True)
+assert done.stderr.splitlines() == [f"basis: note: {note}" for note in notes], done.stderr
 assert functions_in(blocks_in("doubled", "gaussian")) == expected + expected

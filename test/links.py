@@ -5,8 +5,9 @@ Only the built program has the access limits of package.stet, which judge a path
 """
 import itertools
 import os
-import subprocess
 import tempfile
+
+from helpers import read, run, write
 
 SET = b"basis={s,H,0.5}"
 CONVERTED = b'BASIS "ao basis" PRINT\nH    S\n     0.5     1.0\nEND\n'
@@ -39,22 +40,10 @@ STEPS = list(itertools.product([file_link, relative_link, folder_link, hard_link
 ROUTES = [[step] for step in STEPS] + list(itertools.product(STEPS, STEPS))
 
 
-def run(*arguments):
-    command = [os.environ["PROGRAM"], *arguments, "--to", "nwchem"]
-    done = subprocess.run(command, capture_output=True, timeout=60)
-    return done.returncode, done.stdout.decode(), done.stderr.decode()
-
-
-def read(path):
-    with open(path, "rb") as file:
-        return file.read()
-
-
 def check_route(real, route):
     for folder in ["job", "away"]:
         os.mkdir(folder)
-    with open(real, "wb") as file:
-        file.write(SET)
+    write(real, SET)
     given = real
     for at, (link, place) in enumerate(route):
         os.mkdir(f"{place}/{at}")
@@ -65,12 +54,13 @@ def check_route(real, route):
         (["convert", given, "-o", "job/x.nw"], ""),
         (["mix", "-t", f"H={given}", "-o", "job/x.nw"], ""),
     ]:
-        done = run(*arguments)
-        if real == "job/x.nw":
+        is_refused = real == "job/x.nw"
+        done = run(*arguments, "--to", "nwchem", code=2 if is_refused else 0, text=True)
+        if is_refused:
             refusal = f"basis: the output would overwrite the input {given}\n"
-            assert done == (2, "", refusal), (route, arguments, done)
+            assert (done.stdout, done.stderr) == ("", refusal), (route, done)
         else:
-            assert done == (0, printed, ""), (route, arguments, done)
+            assert (done.stdout, done.stderr) == (printed, ""), (route, done)
             assert read("job/x.nw") == CONVERTED
             os.remove("job/x.nw")
         assert read(real) == SET

@@ -5,15 +5,12 @@ The readers here share nothing with the program, so a mistake that it makes in b
 its writer can't cancel out. Each takes the lines after the functions, as lists of words, and yields
 (symbol, core, parts). The local part is first, and a term is (power, exponent, coefficient).
 """
-import os
-import random
-import subprocess
 from decimal import Decimal
 
 from dialects import SYMBOLS
+from helpers import random_number, rng, run
 
 LETTERS = "spdfghi"
-rng = random.Random(1)
 
 
 def term(power, exponent, coefficient):
@@ -103,16 +100,6 @@ def potentials_in(path, reader):
     return found
 
 
-def run(*arguments, code=0):
-    done = subprocess.run([os.environ["PROGRAM"], *arguments], capture_output=True, text=True)
-    assert done.returncode == code, (arguments, done.returncode, done.stderr)
-    return done
-
-
-def random_number():
-    return f"{rng.randrange(1, 10 ** rng.randint(1, 25))}E{rng.randint(-30, 5)}"
-
-
 def random_term():
     power = rng.choice([0, 1, 2, 2, 10, 10 ** 30])
     return term(power, random_number(), rng.choice(["0", "-" + random_number(), random_number()]))
@@ -139,10 +126,10 @@ expected = make_file("original", SYMBOLS[2:])
 previous = "original"
 for reader in STARTS:
     dialect = reader.__name__
-    notes = run("convert", previous, "--to", dialect, "-o", dialect).stderr
+    notes = run("convert", previous, "--to", dialect, "-o", dialect, text=True).stderr
     assert potentials_in(dialect, reader) == expected, dialect
     assert (", ".join(SYMBOLS[2:]) in notes) == (dialect not in ["molpro", "nwchem"]), notes
-    assert run("compare", "original", dialect).stdout == "same\n"
+    assert run("compare", "original", dialect).stdout == b"same\n"
     previous = dialect
 
 # The other file has its own potentials, for every second element.
@@ -153,5 +140,5 @@ assert potentials_in("mixed", gaussian) == (
     + [one for one in expected if one[0] in SYMBOLS[:54]])
 
 # Only He has a potential in neither file.
-verdict, *differences = run("compare", "molpro", "other", code=1).stdout.splitlines()
+verdict, *differences = run("compare", "molpro", "other", code=1, text=True).stdout.splitlines()
 assert [line.split(":")[0] for line in differences] == SYMBOLS[:1] + SYMBOLS[2:]

@@ -3,22 +3,21 @@
 import os
 import pty
 import socket
-import subprocess
 import tempfile
+
+from helpers import read, run, write
 
 SET = b"H     0\nS    1   1.00\n     0.5     1.0\n****\n"
 
 
 def convert(out, **streams):
-    command = [os.environ["PROGRAM"], "convert", "-", "--to", "gaussian", "-o", out]
-    subprocess.run(command, check=True, timeout=60, **streams)
+    run("convert", "-", "--to", "gaussian", "-o", out, **streams)
 
 
 def check_saved(**streams):
-    with open("out", "w") as file:
-        file.write("what was there")
+    write("out", b"what was there")
     convert("out", **streams)
-    assert open("out", "rb").read() == SET
+    assert read("out") == SET
 
 
 check_saved(input=SET)
