@@ -1,10 +1,10 @@
 #!/usr/bin/env python3
-"""Converts into a real folder: links, odd names, lost output, overlapping runs and many sets."""
+"""Converts into a real folder: taken places, odd names, lost output, overlaps and many sets."""
 import os
 import signal
 from concurrent.futures import ThreadPoolExecutor
 
-from helpers import read, run, write
+from helpers import check_refused, read, run, write
 
 PLAIN = b"basis={s,H,0.5}"
 UNSTATED = b"basis={d,C,0.8}"
@@ -14,28 +14,12 @@ def convert(*arguments, **options):
     return run("convert", "--to", "nwchem", *arguments, **options)
 
 
-def state_of(folder):
-    found = {entry.name: entry.stat(follow_symlinks=False) for entry in os.scandir(folder)}
-    files = {name: (stat.st_ino, stat.st_mtime_ns) for name, stat in found.items()}
-    return os.stat(folder).st_mtime_ns, files
+def check_written(folder):
+    for name in ["plain", "unstated"]:
+        assert read(f"{folder}/{name}.nw") == convert(name).stdout
 
 
-def check_refused(inputs, folder, message):
-    before = state_of(folder)
-    done = convert(*inputs, "-o", folder, code=2)
-    assert (done.stdout, done.stderr.decode()) == (b"", f"basis: {message}\n"), done
-    assert state_of(folder) == before
-
-
-def check_links():
-    # An input is protected under any of its names, and from any input's output.
-    for folder, link in [("symbolic", os.symlink), ("hard", os.link)]:
-        os.mkdir(folder)
-        write(f"{folder}/unstated.nw", PLAIN)
-        link(f"{folder}/unstated.nw", f"{folder}.gbs")
-        message = f"the output would overwrite the input {folder}.gbs"
-        check_refused(["plain", f"{folder}.gbs", "unstated"], folder, message)
-
+def check_taken_places():
     os.mkdir("planted")
     message = "planted/unstated.nw isn't a plain file, so no output can replace it"
     for target in ["plain.nw", "../plain", "../absent"]:
@@ -45,7 +29,9 @@ def check_links():
     os.mkfifo("planted/unstated.nw")
     check_refused(["plain", "unstated"], "planted", message)
 
-    # The folder itself may be a link, and earlier outputs may be hard links to each other.
+
+def check_linked_folder():
+    """The folder itself may be a link, and earlier outputs may be hard links to each other."""
     os.mkdir("real")
     os.symlink("real", "linked")
     write("real/plain.nw", b"what was there")
@@ -54,23 +40,6 @@ def check_links():
         b"linked/plain.nw\nlinked/unstated.nw\n"
     )
     check_written("real")
-
-
-def check_linked_inputs():
-    os.mkdir("library")
-    os.mkdir("job")
-    write("library/6-31g.gbs", PLAIN)
-    os.symlink("../library", "job/lib")
-    os.symlink("../unstated", "job/mine.gbs")
-    done = convert("lib/6-31g.gbs", "mine.gbs", "--out", ".", cwd="job")
-    assert done.stdout == b"./6-31g.nw\n./mine.nw\n", done
-    assert read("job/6-31g.nw") == convert("plain").stdout
-    assert read("job/mine.nw") == convert("unstated").stdout
-
-
-def check_written(folder):
-    for name in ["plain", "unstated"]:
-        assert read(f"{folder}/{name}.nw") == convert(name).stdout
 
 
 def check_odd_names():
@@ -142,8 +111,8 @@ def check_collection():
 
 write("plain", PLAIN)
 write("unstated", UNSTATED)
-check_links()
-check_linked_inputs()
+check_taken_places()
+check_linked_folder()
 check_odd_names()
 check_lost_output()
 check_overlap()

@@ -14,6 +14,20 @@ def run(*arguments, code=0, stdout=subprocess.PIPE, stderr=subprocess.PIPE, **op
     return done
 
 
+def state_of(folder):
+    found = {entry.name: entry.stat(follow_symlinks=False) for entry in os.scandir(folder)}
+    files = {name: (stat.st_ino, stat.st_mtime_ns) for name, stat in found.items()}
+    return os.stat(folder).st_mtime_ns, files
+
+
+def check_refused(inputs, folder, message):
+    """Converting the inputs into the folder has to fail with this message, and change nothing."""
+    before = state_of(folder)
+    done = run("convert", *inputs, "--to", "nwchem", "-o", folder, code=2)
+    assert (done.stdout, done.stderr.decode()) == (b"", f"basis: {message}\n"), done
+    assert state_of(folder) == before
+
+
 def read(path):
     with open(path, "rb") as file:
         return file.read()

@@ -7,10 +7,11 @@ import itertools
 import os
 import tempfile
 
-from helpers import read, run, write
+from helpers import check_refused, read, run, write
 
 SET = b"basis={s,H,0.5}"
 CONVERTED = b'BASIS "ao basis" PRINT\nH    S\n     0.5     1.0\nEND\n'
+OTHER_SET = b"basis={d,C,0.8}"
 
 
 # Each of these makes a new route to `target` in `folder`, and returns it. Any name that it makes
@@ -65,6 +66,43 @@ def check_route(real, route):
             os.remove("job/x.nw")
         assert read(real) == SET
 
+
+def check_other_output():
+    """An input is protected from any input's output, and not just from its own."""
+    for folder, link in [("symbolic", os.symlink), ("hard", os.link)]:
+        os.mkdir(folder)
+        write(f"{folder}/other.nw", SET)
+        link(f"{folder}/other.nw", f"{folder}.gbs")
+        message = f"the output would overwrite the input {folder}.gbs"
+        check_refused(["set", f"{folder}.gbs", "other"], folder, message)
+
+
+def check_linked_output():
+    """The link may be in the output's path, and not the input's."""
+    os.symlink("set", "link")
+    done = run("convert", "set", "--to", "gaussian", "-o", "link", code=2)
+    assert done.stderr == b"basis: the output would overwrite the input set\n", done
+    assert read("set") == SET
+
+
+def check_working_folder():
+    """The links may lead out of the working folder, when that's also the --out folder."""
+    os.mkdir("library")
+    os.mkdir("job")
+    write("library/6-31g.gbs", SET)
+    os.symlink("../library", "job/lib")
+    os.symlink("../other", "job/mine.gbs")
+    done = run("convert", "lib/6-31g.gbs", "mine.gbs", "--to", "nwchem", "--out", ".", cwd="job")
+    assert done.stdout == b"./6-31g.nw\n./mine.nw\n", done
+    assert read("job/6-31g.nw") == CONVERTED
+    assert read("job/mine.nw") == run("convert", "other", "--to", "nwchem").stdout
+
+
+write("set", SET)
+write("other", OTHER_SET)
+check_other_output()
+check_linked_output()
+check_working_folder()
 
 top = os.getcwd()
 for real, route in itertools.product(["away/x.nw", "job/x.mpro", "job/x.nw"], ROUTES):

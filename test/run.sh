@@ -24,13 +24,7 @@ expect_exit 0 "$PROGRAM" convert pople --to gaussian -o combined
 "$PROGRAM" convert pople --to gaussian --layout separate | "$PROGRAM" convert - --to gaussian > again
 diff combined again
 
-# An input is protected under any of its names.
-ln -s pople link
-expect_exit 2 "$PROGRAM" convert pople --to gaussian -o link
-expect_text err 'would overwrite the input'
-diff "$examples/6-31g.gbs" pople
-
-# That includes standard input.
+# An input is protected even if it's given as standard input.
 for command in 'convert - -e H' 'mix -t H=-' 'mix -t H=combined --fallback -'; do
   expect_exit 2 "$PROGRAM" $command --to gaussian -o pople < pople
   echo 'basis: the output would overwrite standard input' | diff - err
@@ -65,9 +59,9 @@ if [ -w /dev/full ]; then
   done
 
   # So is a lost note, since nothing else says that the set needs a second look.
-  echo 'basis={s,Na,1;ecp,Na,10,0;1;2,1,1}' > cored
+  echo 'basis={s,Na,1;ecp,Na,10,0;1;2,1,1}' > potential
   for command in 'convert dunning --to gaussian' 'mix -t O=pople --fallback dunning --to nwchem' \
-      'convert cored --to gamess'; do
+      'convert potential --to gamess'; do
     expect_exit 2 sh -c "\"\$PROGRAM\" $command 2> /dev/full"
   done
   expect_exit 0 sh -c '"$PROGRAM" convert pople --to nwchem 2> /dev/full'
