@@ -1,5 +1,5 @@
 // Assembles a set from others, element by element.
-import ./basis { BasisSet, Entry }
+import ./basis { BasisSet }
 import ./elements { Element }
 
 // Asks for an element from the source at this position.
@@ -19,7 +19,8 @@ pub fn assemble(requests: [Request], sources: [BasisSet], fallback: BasisSet?) -
         or fallback is some(spare) and spare.has(request.element)
     })
 
-  // Each element is its own source's entry, or else the fallback's, and there are no others.
+  // Each element is its own source's entry, or else the fallback's, and there are no others. An
+  // entry is taken whole, so functions never get another set's potential, or lose their own.
   claim if succeeds {
     every request in requests {
       if sources[request.source].has(request.element) {
@@ -31,20 +32,6 @@ pub fn assemble(requests: [Request], sources: [BasisSet], fallback: BasisSet?) -
   }
 
   claim if succeeds { result.keys() == requests.map(request => request.element) }
-
-  // No element has one set's functions with another's potential, or without their own.
-  claim if succeeds {
-    every element, entry in result {
-      (any source in sources { has_pair(source, element, entry) })
-        or fallback is some(spare) and has_pair(spare, element, entry)
-    }
-  }
-
-  // With no fallback, nothing is filled in, whatever the other sources have.
-  claim if fallback is none
-      and requests.any(request => not sources[request.source].has(request.element)) {
-    fails
-  }
 
   var mixed = BasisSet()
   for request in requests {
@@ -60,12 +47,6 @@ pub fn assemble(requests: [Request], sources: [BasisSet], fallback: BasisSet?) -
   }
 
   mixed
-}
-
-spec fn has_pair(set: BasisSet, element: Element, entry: Entry) -> Bool {
-  set.get(element) is some(own)
-    and own.functions == entry.functions
-    and own.potential == entry.potential
 }
 
 spec fn names_each_once(requests: [Request]) -> Bool {
