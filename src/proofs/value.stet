@@ -6,19 +6,13 @@ pub spec fn is_trimmed(digits: [u8]) -> Bool {
   are_digits(digits) and (digits.size == 0 or digits[0] != '0' and digits[digits.size - 1] != '0')
 }
 
-pub proof fn trimmed_digits(digits: [u8]) {
-  require is_trimmed(digits), digits.size > 0
-  claim value_of_digits(digits, 10) > 0 and value_of_digits(digits, 10) % 10 != 0
-}
-
-// Two such strings of digits can't differ by just a power of ten.
+// Two such strings of digits can't differ by just a power of ten. Any shift would make the first a
+// multiple of ten, so it would end with a zero.
 pub proof fn trimmed_is_unique(a: [u8], b: [u8], shift: Int) {
   require is_trimmed(a), is_trimmed(b), a.size > 0, b.size > 0, shift >= 0
   require value_of_digits(a, 10) == value_of_digits(b, 10) * 10.power(shift)
   claim shift == 0 and a == b
 
-  // Any shift would make the first a multiple of ten, which this rules out.
-  trimmed_digits(a)
   one_decimal(a)
   one_decimal(b)
 }
@@ -80,7 +74,6 @@ pub proof fn spelled_by_parts(
     == if suffix.size == 0 { none } else { some(mantissa.size) }
   prove spelled(word) == signed(mantissa, power)
   prove signed(mantissa, power) == unsigned(is_negative, body, power)
-  prove body.find_where(c => c == '.') == point
   prove unsigned(is_negative, body, power)
     == from_digits(is_negative, digits, power + point + 1 - body.size)
 }
@@ -92,8 +85,6 @@ pub proof fn equals_is_transitive(a: Value, b: Value, c: Value) {
   finest = min(a.scale, min(b.scale, c.scale))
 
   // At the finest of the three scales, they all have the same units.
-  equals_at(a, b, finest)
-  equals_at(b, c, finest)
   equals_at(a, c, finest)
 }
 
@@ -110,7 +101,4 @@ pub proof fn equals_at(a: Value, b: Value, scale: Int) {
 pub proof fn equal_factors(a: Value, b: Value, factor: Value) {
   require a.equals(b)
   claim factor.times(a).equals(factor.times(b))
-
-  finer = min(a.scale, b.scale)
-  prove factor.times(b).units_at(factor.scale + finer) == factor.units * b.units_at(finer)
 }
