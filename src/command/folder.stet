@@ -83,6 +83,9 @@ fn plan_outputs(files: Inputs, selection: Selection, output: Output) -> List<Pla
     }
   }
 
+  // This spares the claim on saving, in main.stet, a long search.
+  claim if succeeds { dialect.write returned _ }
+
   var plan = List<Planned>()
   for done, input in files {
     invariant plan.size == done

@@ -30,34 +30,12 @@ fn refuse_taken_places(folder: Path, plan: [Planned]) {
     every planned in plan { is_free(path_in(folder, planned.name), plan) }
   }
 
-  paths = plan.map(planned => path_of(planned.input))
-  (occupants, watched) = while_watching(
-    paths,
-    () => plan.map(planned => io.stat_no_follow(path_in(folder, planned.name))),
-  )
-  prove every at, planned in plan {
-    any io.stat_no_follow(asked) returned output {
-      identical(asked, path_in(folder, planned.name)) and output == occupants[at]
-    }
-  }
-
-  inputs = WatchedFiles(paths, watched)
-  prove every at, planned in plan {
-    inputs.unsettled.has(at) or any io.stat(path) returned found {
-      identical(path, path_of(planned.input))
-        and found is some(own)
-        and inputs.steady.has(identity(own))
-    }
-  }
-
+  (occupants, inputs) = look_up_places(folder, plan)
   for at, planned in plan {
     invariant every done in plan[..at] { is_free(path_in(folder, done.name), plan) }
 
     place = path_in(folder, planned.name)
-    prove any io.stat_no_follow(asked) returned output {
-      identical(asked, place) and output == occupants[at]
-    }
-
+    prove was_looked_up(place, occupants[at])
     found = occupants[at] else continue
     if found.kind is not :file {
       fail Trouble { message: "{place.display()} isn't a plain file, so no output can replace it" }
@@ -70,6 +48,37 @@ fn refuse_taken_places(folder: Path, plan: [Planned]) {
 
     prove every other in plan { is_told_apart(other.input, place, found) }
   }
+}
+
+// Returns what's in each output's place, and the inputs, which were watched meanwhile.
+fn look_up_places(folder: Path, plan: [Planned]) -> (List<io.Stat?>, WatchedFiles) {
+  claim if succeeds {
+    every at, planned in plan { was_looked_up(path_in(folder, planned.name), result.0[at]) }
+  }
+
+  claim if succeeds {
+    every at, planned in plan { has_file(result.1, at, path_of(planned.input)) }
+  }
+
+  paths = plan.map(planned => path_of(planned.input))
+  (occupants, watched) = while_watching(
+    paths,
+    () => plan.map(planned => io.stat_no_follow(path_in(folder, planned.name))),
+  )
+  (occupants, WatchedFiles(paths, watched))
+}
+
+spec fn was_looked_up(place: Path, occupant: io.Stat?) -> Bool {
+  any io.stat_no_follow(path) returned found { identical(path, place) and found == occupant }
+}
+
+// The file will be asked about, or else an identity that it had is known.
+spec fn has_file(files: WatchedFiles, at: Size, file: Path) -> Bool {
+  at < files.paths.size
+    and identical(files.paths[at], file)
+    and (files.unsettled.has(at) or any io.stat(path) returned found {
+      identical(path, file) and found is some(own) and files.steady.has(identity(own))
+    })
 }
 
 // The place was looked up, and has nothing, or a plain file that was told apart from every input.
