@@ -121,6 +121,11 @@ test "a Molpro set is recognized only if it opens within two lines" {
   expect refusal_from(() => read(opening + set)).contains("in a known dialect")
 }
 
+test "a card with only a vertical tab or a no-break space isn't an empty one" {
+  text = "cartesian;{each("\u{b}", "\u{a0}")};basis=\{s,H,1}"
+  expect refusal_from(() => read(text)).contains("in a known dialect")
+}
+
 test "a file that isn't a basis set is refused" {
   expect refusal_from(() => read("! Only a comment\n")) == "1: the file ends without a basis set"
   expect refusal_from(() => read("****\n")) == "1: the file defines no elements"

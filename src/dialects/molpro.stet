@@ -30,7 +30,7 @@ pub fn begins_with(lines: [Line]) -> Bool {
   cards = texts.flat_map(text => split_cards(text).list())
   first = cards.first() else return false
   if Harmonics.from_name(first.trim().lower_ascii()) is none { return opens_set(first) }
-  cards[1..].first_where(card => not card.is_blank()) is some(next) and opens_set(next)
+  cards[1..].first_where(card => not card.trim().is_empty()) is some(next) and opens_set(next)
 }
 
 fn opens_set(card: Str) -> Bool {
